@@ -1,0 +1,23 @@
+// What a printer says about itself. Each figure is its worst case, and times are in nanoseconds.
+
+pub const ns_per_second = 1_000_000_000
+pub const max_band_rows = 1024
+
+pub type LinkSpeed = Int where 1 <= it <= 1_000_000_000_000
+pub type Memory = Int where 1 <= it <= 1_000_000_000_000
+pub type BandRows = Int where 1 <= it <= max_band_rows
+pub type RowTime = Int where 1 <= it <= ns_per_second
+pub type Cost = Int where 0 <= it <= 10 * ns_per_second
+
+pub data Printer {
+  link: LinkSpeed,      // bytes per second
+  round_trip_ns: Cost,  // from sending a report until the server's answer begins to arrive
+  memory: Memory,       // bytes for bands, both encoded and decoded
+  band_rows: BandRows,  // rows in a band at full resolution
+  row_ns: RowTime,      // for the paper to move one row at full resolution
+  setup_ns: Cost,       // to decode a band, before any of its bytes
+  read_ns: Cost,        // for each byte of a band's frame
+  raw_ns: Cost,         // for each decoded byte of a raw band
+  runs_ns: Cost,        // for each decoded byte of a band of runs
+  changes_ns: Cost,     // for each decoded byte of a band of changes
+}

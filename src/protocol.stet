@@ -1,0 +1,63 @@
+// Parses the lines that a printer sends.
+must not panic
+
+import ./printer { BandRows, Cost, LinkSpeed, Memory, Printer, RowTime }
+
+pub type Request = printer(Printer)
+
+// Why the server ends a connection.
+pub type Violation = unknown_command | bad_field(Text) | unknown_field
+
+pub Violation is Shown {
+  fn text(self) -> Text {
+    match self {
+      :unknown_command => "unknown command"
+      :bad_field(name) => "{name} is missing or out of range"
+      :unknown_field => "unknown or repeated field"
+    }
+  }
+}
+
+pub fn parse_request(line: [u8]) -> Request fails Violation {
+  words = (line.utf8() else fail Violation.unknown_command).words().list()
+  command = words.first() else fail Violation.unknown_command
+  var fields = Fields { unread: words[1..].map(word => copy word) }
+  request: Request = match command {
+    "printer" => :printer(read_printer(edit fields))
+    else => fail Violation.unknown_command
+  }
+
+  if not fields.unread.is_empty() { fail Violation.unknown_field }
+  request
+}
+
+fn read_printer(edit fields: Fields) -> Printer {
+  Printer {
+    link: fields.number("link", n => LinkSpeed.of(n)),
+    round_trip_ns: fields.cost("round_trip_ns"),
+    memory: fields.number("memory", n => Memory.of(n)),
+    band_rows: fields.number("band_rows", n => BandRows.of(n)),
+    row_ns: fields.number("row_ns", n => RowTime.of(n)),
+    setup_ns: fields.cost("setup_ns"),
+    read_ns: fields.cost("read_ns"),
+    raw_ns: fields.cost("raw_ns"),
+    runs_ns: fields.cost("runs_ns"),
+    changes_ns: fields.cost("changes_ns"),
+  }
+}
+
+// A request's `name=value` words, which may come in any order.
+type Fields { unread: List<Text> }
+
+fn Fields.value(edit self, name: Str) -> Text {
+  at = @unread.find_where(word => word.cut('=').0 == name) else fail Violation.bad_field(name)
+  word = @unread.remove(at)
+  copy (word.cut('=').1 else fail Violation.bad_field(name))
+}
+
+fn Fields.number<T>(edit self, name: Str, in_range: fn(Int) -> T?) -> T {
+  number = @value(name).to_int() else fail Violation.bad_field(name)
+  in_range(number) else fail Violation.bad_field(name)
+}
+
+fn Fields.cost(edit self, name: Str) -> Cost { @number(name, n => Cost.of(n)) }
