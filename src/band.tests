@@ -1,0 +1,38 @@
+const sample = Band { index: 258, rows: 3, row_size: 2, dots: [9, 9, 9, 9, 9, 8] }
+
+// Appends the check that makes these bytes an intact frame.
+fn checked(bytes: [u8]) -> List<u8> { concat([bytes, crc.crc32(0, bytes).be_bytes()]) }
+
+test "the format, worked by hand" {
+  // The check comes from zlib.
+  expect encode(sample, :raw)
+    == [2, 0, 1, 2, 0, 3, 0, 2, 0, 0, 0, 6, 9, 9, 9, 9, 9, 8, 0x65, 0x88, 0x10, 0x3c]
+  expect encode(sample, :runs) == checked([2, 1, 1, 2, 0, 3, 0, 2, 0, 0, 0, 4, 131, 9, 0, 8])
+  expect encode(sample, :changes)
+    == checked([2, 2, 1, 2, 0, 3, 0, 2, 0, 0, 0, 7, 1, 9, 9, 129, 0, 0, 1])
+}
+
+test "a band decodes exactly, in each encoding" (band_rows: List<[u8; 3]>, encoding: Encoding) {
+  rows = RowCount.of(band_rows.size) else return
+  band = Band { index: 7, rows, row_size: 3, dots: band_rows.flat_map(row => copy row[..]) }
+  expect decode(encode(band, encoding)) == band
+}
+
+test "any flipped bit is noticed" {
+  var frame = encode(sample, each(Encoding.all))
+  frame[each(0..frame.size)] ^= 1 << each(0..8)
+  expect decode(frame) fails :damaged
+}
+
+test "a frame that's cut short is refused" {
+  frame = encode(sample, each(Encoding.all))
+  expect decode(frame[..each(0..frame.size)]) fails _
+}
+
+test "an intact frame with a wrong header is refused" {
+  frame = encode(sample, each(Encoding.all))
+  (at, byte) = each((0, 3), (1, 3), (5, 0), (5, 4), (6, 9), (7, 0), (11, 5))
+  var bytes = copy frame[..frame.size - check_size]
+  bytes[at] = u8(byte)
+  expect decode(checked(bytes)) fails :malformed
+}
