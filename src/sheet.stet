@@ -1,0 +1,140 @@
+// Prepares a page for one printer: it chooses each band's encoding, and plans the start.
+import ./band { Band, Encoding, RowCount }
+import ./bitmap { Bitmap, Height, Width }
+import ./printer { Cost, Printer }
+import ./schedule { Load, Pace, Shortfall, Timetable }
+
+// A page that's ready to send.
+pub type Sheet {
+  pub readonly width: Width,
+  pub readonly height: Height,
+  pub readonly band_rows: RowCount,
+  pub readonly frames: List<List<u8>>,
+  pub readonly loads: List<Load>,
+  pub readonly pace: Pace,
+  pub readonly times: Timetable,
+}
+  // No sheet exists that isn't predicted to keep up.
+  claim schedule.is_safe(@times, @loads, @pace)
+  claim @loads.size == @frames.size
+  claim every index, frame in @frames { @loads[index].size == frame.size }
+
+// How to choose a band's encoding. Small frames make the most of the link and the memory, but a
+// printer with a fast link and a slow processor may only keep up with frames that decode quickly.
+type Preference = smallest | quickest
+
+pub fn prepare(bitmap: Bitmap, printer: Printer) -> Sheet fails Shortfall {
+  claim if succeeds { shows(result, bitmap) and suits(result, printer) }
+
+  encode_page(bitmap, printer, :smallest) catch _ { encode_page(bitmap, printer, :quickest) }
+}
+
+// Whether the frames are the bitmap's bands, all of them and in order.
+spec fn shows(sheet: Sheet, bitmap: Bitmap) -> Bool {
+  sheet.width == bitmap.width
+    and sheet.height == bitmap.height
+    and sheet.frames.size == bitmap.band_count(sheet.band_rows)
+    and every index, frame in sheet.frames {
+      band.carries(frame, bitmap.band(sheet.band_rows, index))
+    }
+}
+
+// Whether the sheet was planned with this printer's figures.
+spec fn suits(sheet: Sheet, printer: Printer) -> Bool {
+  row_size = (sheet.width + 7) / 8
+  sheet.pace.link == printer.link
+    and sheet.pace.round_trip_ns == printer.round_trip_ns
+    and sheet.pace.band_ns == sheet.band_rows * printer.row_ns
+    and sheet.pace.room + 2 * sheet.band_rows * row_size == printer.memory
+    and every index, frame in sheet.frames {
+      rows = min(sheet.band_rows, sheet.height - index * sheet.band_rows)
+      sheet.loads[index].decode_ns == decode_ns(frame, rows * row_size, printer)
+    }
+}
+
+// What a frame costs to decode, going by the encoding in its header.
+spec fn decode_ns(frame: [u8], decoded_size: Int, printer: Printer) -> Int {
+  byte_ns = match frame.get(1) {
+    some(0) => printer.raw_ns
+    some(1) => printer.runs_ns
+    else => printer.changes_ns
+  }
+
+  printer.setup_ns + frame.size * printer.read_ns + decoded_size * byte_ns
+}
+
+fn encode_page(bitmap: Bitmap, printer: Printer, preference: Preference) -> Sheet fails Shortfall {
+  claim if succeeds { shows(result, bitmap) and suits(result, printer) }
+
+  band_rows = printer.band_rows
+
+  // One decoded band is being printed while the next is decoded.
+  room = Size.of(printer.memory - 2 * band_rows * bitmap.row_size()) else fail Shortfall.memory
+  band_ns = band_rows * printer.row_ns
+  pace = Pace { link: printer.link, round_trip_ns: printer.round_trip_ns, room, band_ns }
+
+  var frames = List<List<u8>>(), loads = List<Load>()
+  for index in 0..bitmap.band_count(band_rows) {
+    invariant frames.size == index and loads.size == index
+    invariant every done, frame in frames {
+      band.carries(frame, bitmap.band(band_rows, done))
+        and loads[done].size == frame.size
+        and loads[done].decode_ns
+          == decode_ns(frame, bitmap.band(band_rows, done).dots.size, printer)
+    }
+
+    Encoded { frame, load } =
+      take encode_best(bitmap.band(band_rows, index), printer, pace, preference)
+    frames.push(frame)
+    loads.push(load)
+  }
+
+  times = schedule.plan(loads, pace)
+  Sheet { width: bitmap.width, height: bitmap.height, band_rows, frames, loads, pace, times }
+}
+
+data Encoded { frame: List<u8>, load: Load }
+
+spec fn is_encoding_of(encoded: Encoded, source: Band, printer: Printer) -> Bool {
+  band.carries(encoded.frame, source)
+    and encoded.load.size == encoded.frame.size
+    and encoded.load.decode_ns == decode_ns(encoded.frame, source.dots.size, printer)
+}
+
+fn encode_best(source: Band, printer: Printer, pace: Pace, preference: Preference) -> Encoded {
+  claim is_encoding_of(result, source, printer)
+
+  var best = encode_as(source, :raw, printer)
+  for encoding in [Encoding.runs, Encoding.changes] {
+    invariant is_encoding_of(best, source, printer)
+
+    other = encode_as(source, encoding, printer)
+    if rank(other.load, pace, preference) < rank(best.load, pace, preference) { best = other }
+  }
+
+  best
+}
+
+// Lower is better. An encoding that doesn't fit, or can't be decoded in time, is a last resort.
+fn rank(load: Load, pace: Pace, preference: Preference) -> (Bool, Bool, Int, Int) {
+  total_ns = schedule.transfer_ns(load.size, pace.link) + load.decode_ns
+  (is_too_large, is_too_slow) = (load.size > pace.room, load.decode_ns > pace.band_ns)
+  match preference {
+    :smallest => (is_too_large, is_too_slow, load.size, total_ns)
+    :quickest => (is_too_large, is_too_slow, total_ns, load.size)
+  }
+}
+
+fn encode_as(source: Band, encoding: Encoding, printer: Printer) -> Encoded {
+  claim is_encoding_of(result, source, printer)
+
+  frame = band.encode(source, encoding)
+  byte_ns: Cost = match encoding {
+    :raw => printer.raw_ns
+    :runs => printer.runs_ns
+    :changes => printer.changes_ns
+  }
+
+  cost = printer.setup_ns + frame.size * printer.read_ns + source.dots.size * byte_ns
+  Encoded { load: Load { size: frame.size, decode_ns: cost }, frame }
+}

@@ -1,0 +1,63 @@
+import random
+
+// A byte takes 1 ns to arrive. A band of the bitmaps below has 400 bytes, and prints in 4,000 ns.
+const quick = Printer {
+  link: 1_000_000_000,
+  round_trip_ns: 0,
+  memory: 100_000,
+  band_rows: 4,
+  row_ns: 1000,
+  setup_ns: 0,
+  read_ns: 0,
+  raw_ns: 0,
+  runs_ns: 0,
+  changes_ns: 0,
+}
+
+fn bitmap_of(dots: [u8]) -> Bitmap {
+  Bitmap { width: 800, height: dots.size / 100, dots: copy dots }
+}
+
+fn noise(size: Size) -> List<u8> {
+  var rng = random.new(1)
+  rng.bytes(size)
+}
+
+// Its bands are noise, solid black, and one row four times.
+fn mixed() -> Bitmap {
+  row = noise(100)
+  bitmap_of(concat([noise(400), List.filled(400, u8(255)), row, row, row, row]))
+}
+
+fn Sheet.encodings(self) -> List<Encoding> { @frames.map(frame => Encoding.all[frame[1]]) }
+
+test "each band gets its smallest encoding" {
+  expect prepare(mixed(), quick).encodings() == [:raw, :runs, :changes]
+}
+
+test "an encoding that can't be decoded in time is avoided" {
+  expect prepare(mixed(), Printer { ..quick, changes_ns: 10 }).encodings()[2] == :changes
+  expect prepare(mixed(), Printer { ..quick, changes_ns: 11 }).encodings()[2] == :raw
+}
+
+test "larger frames are used if only they keep up" {
+  // These bands are mostly noise, so runs save a little, but take a whole band's time to decode.
+  // There's room for just one frame, so the next can't be on its way meanwhile.
+  dots = concat([noise(380), List.filled(20, u8(0))])
+  page = bitmap_of(concat([dots, dots, dots]))
+  slow = Printer { ..quick, runs_ns: 10, changes_ns: 10 }
+  expect prepare(page, slow).encodings() == [:runs, :runs, :runs]
+  expect prepare(page, Printer { ..slow, memory: 800 + 416 }).encodings() == [:raw, :raw, :raw]
+}
+
+test "the memory has to hold two decoded bands and a frame" {
+  page = bitmap_of(noise(1200))
+  expect prepare(page, Printer { ..quick, memory: 800 + 416 }).pace.room == 416
+  expect prepare(page, Printer { ..quick, memory: each(1, 799, 800, 800 + 415) }) fails :memory
+}
+
+test "a band's cost counts its setup, its frame and its dots" {
+  costly = Printer { ..quick, setup_ns: 7, read_ns: 2, raw_ns: 3 }
+  expect prepare(bitmap_of(noise(500)), costly).loads
+    == [Load { size: 416, decode_ns: 7 + 832 + 1200 }, Load { size: 116, decode_ns: 7 + 232 + 300 }]
+}
