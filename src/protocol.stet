@@ -1,12 +1,15 @@
 // Parses the lines that a printer sends.
 must not panic
 
+import ./bitmap { Height, Width }
+import ./feed { Report }
+import ./page { Kind, Page }
 import ./printer { BandRows, Cost, LinkSpeed, Memory, Printer, RowTime }
 
-pub type Request = printer(Printer)
+pub type Request = printer(Printer) | page(Page)
 
 // Why the server ends a connection.
-pub type Violation = unknown_command | bad_field(Text) | unknown_field
+pub type Violation = unknown_command | bad_field(Text) | unknown_field | no_printer | bad_report
 
 pub Violation is Shown {
   fn text(self) -> Text {
@@ -14,6 +17,8 @@ pub Violation is Shown {
       :unknown_command => "unknown command"
       :bad_field(name) => "{name} is missing or out of range"
       :unknown_field => "unknown or repeated field"
+      :no_printer => "describe the printer first"
+      :bad_report => "unexpected report"
     }
   }
 }
@@ -24,11 +29,29 @@ pub fn parse_request(line: [u8]) -> Request fails Violation {
   var fields = Fields { unread: words[1..].map(word => copy word) }
   request: Request = match command {
     "printer" => :printer(read_printer(edit fields))
+    "page" => :page(read_page(edit fields))
     else => fail Violation.unknown_command
   }
 
   if not fields.unread.is_empty() { fail Violation.unknown_field }
   request
+}
+
+pub fn parse_report(line: [u8]) -> Report? {
+  match (try line.utf8()).words().list() {
+    ["got", band] => :got(try band.to_int())
+    ["freed", band] => :freed(try band.to_int())
+    else => none
+  }
+}
+
+fn read_page(edit fields: Fields) -> Page {
+  Page {
+    kind: Kind.from_name(fields.value("kind")) else fail Violation.bad_field("kind"),
+    width: fields.number("width", n => Width.of(n)),
+    height: fields.number("height", n => Height.of(n)),
+    seed: fields.number("seed", n => some(n)),
+  }
 }
 
 fn read_printer(edit fields: Fields) -> Printer {

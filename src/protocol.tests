@@ -29,3 +29,18 @@ test "anything else isn't a command" {
   expect parse_request(each("", "  ", "PRINTER", "GET / HTTP/1.1")) fails :unknown_command
   expect parse_request([0xff]) fails :unknown_command
 }
+
+test "a page has a kind, a size and a seed" {
+  line = "page kind=photo width=16384 height=20480 seed=-3"
+  expect parse_request(line)
+    == :page(Page { kind: :photo, width: 16_384, height: 20_480, seed: -3 })
+  expect parse_request(line.replace("photo", "map")) fails :bad_field("kind")
+  expect parse_request(line.replace("16384", each("0", "16385"))) fails :bad_field("width")
+  expect parse_request(line.replace("20480", each("0", "20481"))) fails :bad_field("height")
+}
+
+test "a report names one band" {
+  expect parse_report("got 3") is some(:got(3))
+  expect parse_report("freed 0") is some(:freed(0))
+  expect parse_report(each("", "got", "got x", "got 1 2", "lost 1")) is none
+}
