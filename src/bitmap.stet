@@ -56,3 +56,47 @@ pub fn Bitmap.band(self, band_rows: RowCount, index: Int) -> Band {
     dots: copy @dots[top * row_size..(top + rows) * row_size],
   }
 }
+
+// ## Lower resolutions
+
+// How many of the printer's dots one dot of a bitmap covers, both across and down.
+pub type Scale = Int where it is 1 | 2 | 4 | 8
+
+// Each square of `scale` by `scale` dots becomes one. A square that's partly black is dithered, so
+// that gray keeps its tone and a thin line turns dotted instead of vanishing.
+pub fn Bitmap.reduced(self, scale: Scale) -> Bitmap {
+  claim result.width == @width.ceil_div(scale) and result.height == @height.ceil_div(scale)
+
+  var small = Bitmap.white(@width.ceil_div(scale), @height.ceil_div(scale))
+  for y in 0..small.height {
+    rows = min(scale, @height - y * scale)
+    for x in 0..small.width {
+      columns = min(scale, @width - x * scale)
+      black = @count_black(x * scale, y * scale, columns, rows)
+      if black * 64 > threshold(x, y) * columns * rows { small.blacken(x, y) }
+    }
+  }
+
+  small
+}
+
+// The columns have to lie within one byte.
+fn Bitmap.count_black(self, left: Int, top: Int, columns: Int, rows: Int) -> Int {
+  require 0 <= left < @width, 1 <= columns <= 8 - left % 8
+  require 0 <= top, 0 <= rows <= @height - top
+  claim 0 <= result <= 8 * rows
+
+  mask = (u8(0xff) <<% (8 - columns)) >> (left % 8)
+  var count = 0
+  for y in top..top + rows {
+    count += (@dots[y * @row_size() + left / 8] & mask).count_ones()
+  }
+
+  count
+}
+
+// A number below 64. Unlike Bayer's matrix, this has a low one in every row and every column.
+fn threshold(x: Size, y: Size) -> Int {
+  spread = [0, 4, 2, 6, 1, 5, 3, 7]
+  8 * spread[(x + 3 * y) % 8] + spread[y % 8]
+}

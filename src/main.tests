@@ -44,13 +44,22 @@ test "a whole page, message by message" with scenarios {
     // A frame arrives in 3 ms and a band prints in 2 ms, so only the last can follow the start.
     expect send("a", hello.replace("link=1000", "link=6000")) == "ok\n"
     for _ in 0..2 {
-      header = "sheet width=80 height=6 band_rows=2 bands=3 lead=2\n"
+      header = "sheet width=80 height=6 scale=1 band_rows=2 bands=3 lead=2\n"
       expect exchange("a", blank_page) == concat([header, blank_frame(0), blank_frame(1)])
       expect send("a", "got 0\nfreed 0\n") == ""
       expect exchange("a", "got 1\n") == concat(["start\n", blank_frame(2)])
       expect send("a", "freed 1\ngot 2\n") == ""
       expect send("a", "freed 2\n") == "done\n"
     }
+  })
+}
+
+test "a page that can't keep up comes at a lower resolution, after a notice" with scenarios {
+  with_server(() => {
+    expect send("a", hello.replace("memory=1000", "memory=57")) == "ok\n"
+    expect send("a", "page kind=noise width=80 height=2 seed=0\n").starts_with(
+      "notice reduced scale=2 reason=memory\nsheet width=40 height=1 scale=2 band_rows=1 bands=1 lead=1\n"
+    )
   })
 }
 

@@ -1,6 +1,4 @@
 // Parses the lines that a printer sends.
-must not panic
-
 import ./bitmap { Height, Width }
 import ./feed { Report }
 import ./page { Kind, Page }
@@ -24,6 +22,8 @@ pub Violation is Shown {
 }
 
 pub fn parse_request(line: [u8]) -> Request fails Violation {
+  claim never panics
+
   words = (line.utf8() else fail Violation.unknown_command).words().list()
   command = words.first() else fail Violation.unknown_command
   var fields = Fields { unread: words[1..].map(word => copy word) }
@@ -38,6 +38,8 @@ pub fn parse_request(line: [u8]) -> Request fails Violation {
 }
 
 pub fn parse_report(line: [u8]) -> Report? {
+  claim never panics
+
   match (try line.utf8()).words().list() {
     ["got", band] => :got(try band.to_int())
     ["freed", band] => :freed(try band.to_int())

@@ -1,11 +1,13 @@
-// Prepares a page for one printer: it chooses each band's encoding, and plans the start.
+// Prepares a page for one printer: it chooses the resolution and each band's encoding, and plans
+// the start.
 import ./band { Band, Encoding, RowCount }
-import ./bitmap { Bitmap, Height, Width }
+import ./bitmap { Bitmap, Height, Scale, Width }
 import ./printer { Cost, Printer }
 import ./schedule { Load, Pace, Shortfall, Timetable }
 
-// A page that's ready to send.
+// A page that's ready to send. Its sizes are in the dots that are sent.
 pub type Sheet {
+  pub readonly scale: Scale,
   pub readonly width: Width,
   pub readonly height: Height,
   pub readonly band_rows: RowCount,
@@ -23,10 +25,52 @@ pub type Sheet {
 // printer with a fast link and a slow processor may only keep up with frames that decode quickly.
 type Preference = smallest | quickest
 
-pub fn prepare(bitmap: Bitmap, printer: Printer) -> Sheet fails Shortfall {
-  claim if succeeds { shows(result, bitmap) and suits(result, printer) }
+// The notice says why the page couldn't keep up at full resolution.
+pub data Prepared { sheet: Sheet, notice: Shortfall? }
 
-  encode_page(bitmap, printer, :smallest) catch _ { encode_page(bitmap, printer, :quickest) }
+// Uses the best resolution that keeps up. If none does, it fails with the reason for the lowest.
+pub fn prepare(page: Bitmap, printer: Printer) -> Prepared fails Shortfall {
+  claim if succeeds {
+    shows_page(result.sheet, page) and suits(result.sheet, printer)
+  }
+
+  claim if succeeds { (result.notice is not none) == (result.sheet.scale > 1) }
+  claim every scale: Scale {
+    if at_scale(page, printer, scale) succeeds { succeeds and result.sheet.scale <= scale }
+  }
+
+  full = at_scale(page, printer, 1) catch reason {
+    reduced = at_scale(page, printer, 2) catch _ {
+      at_scale(page, printer, 4) catch _ { at_scale(page, printer, 8) }
+    }
+
+    return Prepared { sheet: reduced, notice: reason }
+  }
+
+  Prepared { sheet: full, notice: none }
+}
+
+fn at_scale(page: Bitmap, printer: Printer, scale: Scale) -> Sheet fails Shortfall {
+  claim if succeeds {
+    result.scale == scale and shows_page(result, page) and suits(result, printer)
+  }
+
+  if scale == 1 { fit(page, printer, scale) } else { fit(page.reduced(scale), printer, scale) }
+}
+
+fn fit(bitmap: Bitmap, printer: Printer, scale: Scale) -> Sheet fails Shortfall {
+  claim if succeeds {
+    result.scale == scale and shows(result, bitmap) and suits(result, printer)
+  }
+
+  encode_page(bitmap, printer, scale, :smallest) catch _ {
+    encode_page(bitmap, printer, scale, :quickest)
+  }
+}
+
+spec fn shows_page(sheet: Sheet, page: Bitmap) -> Bool {
+  if sheet.scale == 1 { return shows(sheet, page) }
+  page.reduced(sheet.scale) returns _ and shows(sheet, page.reduced(sheet.scale))
 }
 
 // Whether the frames are the bitmap's bands, all of them and in order.
@@ -44,7 +88,7 @@ spec fn suits(sheet: Sheet, printer: Printer) -> Bool {
   row_size = (sheet.width + 7) / 8
   sheet.pace.link == printer.link
     and sheet.pace.round_trip_ns == printer.round_trip_ns
-    and sheet.pace.band_ns == sheet.band_rows * printer.row_ns
+    and sheet.pace.band_ns == sheet.band_rows * sheet.scale * printer.row_ns
     and sheet.pace.room + 2 * sheet.band_rows * row_size == printer.memory
     and every index, frame in sheet.frames {
       rows = min(sheet.band_rows, sheet.height - index * sheet.band_rows)
@@ -63,14 +107,18 @@ spec fn decode_ns(frame: [u8], decoded_size: Int, printer: Printer) -> Int {
   printer.setup_ns + frame.size * printer.read_ns + decoded_size * byte_ns
 }
 
-fn encode_page(bitmap: Bitmap, printer: Printer, preference: Preference) -> Sheet fails Shortfall {
-  claim if succeeds { shows(result, bitmap) and suits(result, printer) }
+fn encode_page(bitmap: Bitmap, printer: Printer, scale: Scale, preference: Preference) -> Sheet
+    fails Shortfall {
+  claim if succeeds {
+    result.scale == scale and shows(result, bitmap) and suits(result, printer)
+  }
 
-  band_rows = printer.band_rows
+  // A band covers about as much paper at every resolution.
+  band_rows: RowCount = printer.band_rows.ceil_div(scale)
 
   // One decoded band is being printed while the next is decoded.
   room = Size.of(printer.memory - 2 * band_rows * bitmap.row_size()) else fail Shortfall.memory
-  band_ns = band_rows * printer.row_ns
+  band_ns = band_rows * scale * printer.row_ns
   pace = Pace { link: printer.link, round_trip_ns: printer.round_trip_ns, room, band_ns }
 
   var frames = List<List<u8>>(), loads = List<Load>()
@@ -90,7 +138,7 @@ fn encode_page(bitmap: Bitmap, printer: Printer, preference: Preference) -> Shee
   }
 
   times = schedule.plan(loads, pace)
-  Sheet { width: bitmap.width, height: bitmap.height, band_rows, frames, loads, pace, times }
+  Sheet { scale, width: bitmap.width, height: bitmap.height, band_rows, frames, loads, pace, times }
 }
 
 data Encoded { frame: List<u8>, load: Load }

@@ -29,15 +29,17 @@ fn mixed() -> Bitmap {
   bitmap_of(concat([noise(400), List.filled(400, u8(255)), row, row, row, row]))
 }
 
+fn full_size(page: Bitmap, printer: Printer) -> Sheet { at_scale(page, printer, 1) }
+
 fn Sheet.encodings(self) -> List<Encoding> { @frames.map(frame => Encoding.all[frame[1]]) }
 
 test "each band gets its smallest encoding" {
-  expect prepare(mixed(), quick).encodings() == [:raw, :runs, :changes]
+  expect full_size(mixed(), quick).encodings() == [:raw, :runs, :changes]
 }
 
 test "an encoding that can't be decoded in time is avoided" {
-  expect prepare(mixed(), Printer { ..quick, changes_ns: 10 }).encodings()[2] == :changes
-  expect prepare(mixed(), Printer { ..quick, changes_ns: 11 }).encodings()[2] == :raw
+  expect full_size(mixed(), Printer { ..quick, changes_ns: 10 }).encodings()[2] == :changes
+  expect full_size(mixed(), Printer { ..quick, changes_ns: 11 }).encodings()[2] == :raw
 }
 
 test "larger frames are used if only they keep up" {
@@ -46,18 +48,39 @@ test "larger frames are used if only they keep up" {
   dots = concat([noise(380), List.filled(20, u8(0))])
   page = bitmap_of(concat([dots, dots, dots]))
   slow = Printer { ..quick, runs_ns: 10, changes_ns: 10 }
-  expect prepare(page, slow).encodings() == [:runs, :runs, :runs]
-  expect prepare(page, Printer { ..slow, memory: 800 + 416 }).encodings() == [:raw, :raw, :raw]
+  expect full_size(page, slow).encodings() == [:runs, :runs, :runs]
+  expect full_size(page, Printer { ..slow, memory: 800 + 416 }).encodings() == [:raw, :raw, :raw]
 }
 
 test "the memory has to hold two decoded bands and a frame" {
   page = bitmap_of(noise(1200))
-  expect prepare(page, Printer { ..quick, memory: 800 + 416 }).pace.room == 416
-  expect prepare(page, Printer { ..quick, memory: each(1, 799, 800, 800 + 415) }) fails :memory
+  expect full_size(page, Printer { ..quick, memory: 800 + 416 }).pace.room == 416
+  expect full_size(page, Printer { ..quick, memory: each(1, 799, 800, 800 + 415) }) fails :memory
 }
 
 test "a band's cost counts its setup, its frame and its dots" {
   costly = Printer { ..quick, setup_ns: 7, read_ns: 2, raw_ns: 3 }
-  expect prepare(bitmap_of(noise(500)), costly).loads
+  expect full_size(bitmap_of(noise(500)), costly).loads
     == [Load { size: 416, decode_ns: 7 + 832 + 1200 }, Load { size: 116, decode_ns: 7 + 232 + 300 }]
+}
+
+// Returns the scale and the notice for a page of noise.
+fn outcome(printer: Printer) -> (Int, Shortfall?) {
+  prepared = prepare(bitmap_of(noise(100 * 400)), printer)
+  (prepared.sheet.scale, prepared.notice)
+}
+
+test "a slower link gets a lower resolution, and at last a refusal" {
+  small = Printer { ..quick, memory: 1300 }
+  expect outcome(small) == (1, none)
+  expect outcome(Printer { ..small, link: 100_000_000 }) == (2, some(:link))
+  expect outcome(Printer { ..small, link: 20_000_000 }) == (4, some(:link))
+  expect outcome(Printer { ..small, link: 3_000_000 }) == (8, some(:link))
+  expect outcome(Printer { ..small, link: 1000 }) fails :link
+}
+
+test "too little memory or slow decoding also lowers the resolution" {
+  expect outcome(Printer { ..quick, memory: 1215 }) == (2, some(:memory))
+  expect outcome(Printer { ..quick, read_ns: 10 }) == (2, some(:decoding))
+  expect outcome(Printer { ..quick, memory: 1215, setup_ns: 8001 }) fails :decoding
 }

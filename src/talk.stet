@@ -41,16 +41,22 @@ fn answer_requests(edit connection: Connection) {
 // The whole page is encoded before any of it is sent, and on another thread, so that this one is
 // always free to feed the sheets that are moving.
 fn print_page(edit connection: Connection, page: Page, printer: Printer) {
-  prepared = cores.compute(() => Frozen.of(sheet.prepare(page.draw(), printer))) catch shortfall {
+  computed = cores.compute(() => Frozen.of(sheet.prepare(page.draw(), printer))) catch shortfall {
     return send(edit connection, "refused reason={shortfall.name}\n")
   }
 
-  send_sheet(edit connection, prepared else fail listener.EndReason.full)
+  prepared = computed else fail listener.EndReason.full
+  if prepared.notice is some(reason) {
+    send(edit connection, "notice reduced scale={prepared.sheet.scale} reason={reason.name}\n")
+  }
+
+  send_sheet(edit connection, prepared.sheet)
 }
 
 fn send_sheet(edit connection: Connection, prepared: Sheet) {
-  size = "width={prepared.width} height={prepared.height} band_rows={prepared.band_rows}"
-  send(edit connection, "sheet {size} bands={prepared.frames.size} lead={prepared.times.lead}\n")
+  size = "width={prepared.width} height={prepared.height} scale={prepared.scale}"
+  bands = "band_rows={prepared.band_rows} bands={prepared.frames.size} lead={prepared.times.lead}"
+  send(edit connection, "sheet {size} {bands}\n")
 
   var progress = Feed.new(prepared)
   loop {
