@@ -1,6 +1,12 @@
 // These tests run the real main on a simulated network and clock.
+import random
+import sim
+import tasks
 import server/scenarios { checkpoint, send_sigterm, write_bytes }
 import ./band { Band }
+import ./model_printer { Printout }
+import ./page { Kind, Page }
+import ./printer { Printer }
 
 const costs = "setup_ns=0 read_ns=0 raw_ns=0 runs_ns=0 changes_ns=0"
 const hello = "printer link=1000 round_trip_ns=0 memory=1000 band_rows=2 row_ns=1000000 {costs}\n"
@@ -90,5 +96,102 @@ test "a shutdown doesn't wait for an idle printer" with scenarios {
     expect since.exit_codes() == [0]
     elapsed_ms = checkpoint().at - since.at
     expect elapsed_ms < 1000
+  })
+}
+
+// ## Whole pages, on a model of a printer
+
+// A band of `report` has 320 bytes, and prints in 8 ms.
+const small = Printer {
+  link: 18_000,
+  round_trip_ns: 2_000_000,
+  memory: 6000,
+  band_rows: 8,
+  row_ns: 1_000_000,
+  setup_ns: 100_000,
+  read_ns: 1000,
+  raw_ns: 500,
+  runs_ns: 2000,
+  changes_ns: 4000,
+}
+
+const report = Page { kind: :report, width: 320, height: 400, seed: 1 }
+
+fn expect_good_print(printout: Printout, printer: Printer, page: Page) {
+  expect printout.lines.last_items(2) == ["start", "done"]
+  expect printout.late_bands == 0
+  expect printout.peak_memory <= printer.memory
+  expect printout.dots == page.draw().reduced(printout.scale).dots
+  expect printout.lines[0].starts_with("notice ") == (printout.scale > 1)
+}
+
+test "a page that's larger than the memory prints in time" with scenarios {
+  with_server(() => {
+    printout = model_printer.print("a", small, small, report)
+    expect_good_print(printout, small, report)
+    expect printout.scale == 1 and 1 < printout.lead < 50
+  })
+}
+
+test "a printer that's faster than it said is never late" with scenarios {
+  with_server(() => {
+    faster = each(
+      Printer { ..small, link: 1_000_000 },
+      Printer { ..small, round_trip_ns: 0 },
+      Printer { ..small, setup_ns: 0, read_ns: 0, runs_ns: 0, changes_ns: 0 },
+    )
+    expect_good_print(model_printer.print("a", small, faster, report), small, report)
+  })
+}
+
+test "a printer that's slower than it said is late, but never overflows" with scenarios {
+  with_server(() => {
+    slower = each(Printer { ..small, link: 16_000 }, Printer { ..small, setup_ns: 9_000_000 })
+    printout = model_printer.print("a", small, slower, report)
+    expect printout.late_bands > 0
+    expect printout.peak_memory <= small.memory
+    expect printout.dots == report.draw().dots
+  })
+}
+
+test "printers that call at once each get their own page" with scenarios {
+  with_server(() => {
+    simulate(only: [], () => {
+      // The model would take a longer delay for silence.
+      sim.set_max_delay(model_printer.answer_time / 10)
+      _ = tasks.map_index(3, caller => {
+        printer = Printer { ..small, link: 30_000 >> (2 * caller), memory: 1200 }
+        page = Page { kind: :photo, width: 200, height: 64, seed: caller }
+        expect_good_print(model_printer.print("{caller}", printer, printer, page), printer, page)
+      })
+    })
+  })
+}
+
+// Generated numbers favor their extremes, where nearly every page is easy or hopeless. These are
+// drawn from around the point where a page only just keeps up.
+test "any printer gets a good print or a refusal" (seed: Int, kind: Kind) with scenarios {
+  var rng = random.new(seed)
+  page = Page { kind, width: rng.between(1, 300), height: rng.between(1, 120), seed }
+  printer = Printer {
+    link: 100 << rng.below(10),
+    round_trip_ns: rng.below(8_000_000),
+    memory: rng.between(20, 200) << rng.below(5),
+    band_rows: rng.between(1, 12),
+    row_ns: rng.between(500_000, 2_000_000),
+    setup_ns: rng.below(1_000_000),
+    read_ns: rng.below(10_000),
+    raw_ns: rng.below(10_000),
+    runs_ns: rng.below(40_000),
+    changes_ns: rng.below(60_000),
+  }
+
+  with_server(() => {
+    printout = model_printer.print("a", printer, printer, page)
+    if printout.lines[0].starts_with("refused ") {
+      expect printout.lines.size == 1 and printout.dots.is_empty()
+    } else {
+      expect_good_print(printout, printer, page)
+    }
   })
 }

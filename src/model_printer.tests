@@ -1,0 +1,126 @@
+// A printer that talks to the simulated server, written from README.md and not from the scheduler.
+// It keeps a clock of its own. It sends its reports one at a time, in the order of that clock, and
+// takes whatever comes back to have set out a round trip after that report.
+import server/scenarios { write_bytes }
+import ./band
+import ./page { Page }
+import ./printer { Printer }
+
+// If the server is silent for this long after a report, it has nothing to send.
+pub const answer_time = 100ms
+
+pub data Printout {
+  lines: List<Text> = [],  // all that the server said, apart from frames
+  scale: Int = 0,
+  lead: Int = 0,
+  dots: List<u8> = [],
+  late_bands: Int = 0,
+  peak_memory: Int = 0,
+}
+
+data Arrival { at: Int, size: Int, decode_ns: Int }
+
+type Model {
+  printer: Printer,
+  printout: Printout = Printout {},
+  band_ns: Int = 0,
+  used_memory: Int = 0,
+  arrivals: List<Arrival> = [],
+  got: Size = 0,
+  freed: Size = 0,
+  now: Int = 0,
+  link_free_at: Int = 0,
+  decoder_free_at: Int = 0,
+  started_at: Int? = none,
+}
+
+// Tells the server that it's `described`, and then behaves as `actual`.
+pub fn print(connection: Str, described: Printer, actual: Printer, page: Page) -> Printout {
+  expect exchange(connection, description(described), 1m) == "ok\n"
+
+  var model = Model { printer: actual }
+  size = "width={page.width} height={page.height}"
+  model.receive(exchange(connection, "page kind={page.kind.name} {size} seed={page.seed}\n", 1m))
+  while model.next_report() is some(report) {
+    model.receive(exchange(connection, report, answer_time))
+  }
+
+  model.printout
+}
+
+fn exchange(connection: Str, text: Str, patience: Duration) -> List<u8> {
+  copy write_bytes(connection, text, patience).bytes()
+}
+
+fn description(p: Printer) -> Text {
+  "printer link={p.link} round_trip_ns={p.round_trip_ns} memory={p.memory} "
+    + "band_rows={p.band_rows} row_ns={p.row_ns} setup_ns={p.setup_ns} read_ns={p.read_ns} "
+    + "raw_ns={p.raw_ns} runs_ns={p.runs_ns} changes_ns={p.changes_ns}\n"
+}
+
+fn Model.receive(edit self, bytes: [u8]) {
+  var rest = bytes
+  while not rest.is_empty() {
+    @link_free_at = max(@link_free_at, @now + @printer.round_trip_ns)
+    size = if rest[0] == 2 { 16 + Int(rest.load_be32(8)) } else { rest.find_or_end('\n') + 1 }
+    @link_free_at += (size * 1_000_000_000).ceil_div(@printer.link)
+    if rest[0] == 2 {
+      @receive_frame(rest[..size])
+    } else {
+      @receive_line(rest[..size - 1].utf8_lossy())
+    }
+
+    rest = rest[size..]
+  }
+}
+
+fn Model.receive_line(edit self, line: Str) {
+  @printout.lines.push(line)
+  if line == "start" { @started_at = @link_free_at }
+  if line.starts_with("sheet ") {
+    @printout.scale = field(line, "scale")
+    @printout.lead = field(line, "lead")
+    @band_ns = field(line, "band_rows") * field(line, "scale") * @printer.row_ns
+    @used_memory = 2 * field(line, "band_rows") * field(line, "width").ceil_div(8)
+  }
+}
+
+fn field(line: Str, name: Str) -> Int {
+  line.cut_text(" {name}=").1?.cut(' ').0.to_int() else panic("no {name}")
+}
+
+fn Model.receive_frame(edit self, frame: [u8]) {
+  decoded = band.decode(frame) catch _ { panic("a bad frame") }
+  if decoded.index != @arrivals.size { panic("a band is out of order") }
+  @printout.dots.extend(decoded.dots)
+  @used_memory += frame.size
+  @printout.peak_memory = max(@printout.peak_memory, @used_memory)
+
+  byte_ns = [@printer.raw_ns, @printer.runs_ns, @printer.changes_ns][frame[1]]
+  decode_ns = @printer.setup_ns + frame.size * @printer.read_ns + decoded.dots.size * byte_ns
+  @arrivals.push(Arrival { at: @link_free_at, size: frame.size, decode_ns })
+}
+
+// Moves the clock on to the next thing that there is to report.
+fn Model.next_report(edit self) -> Text? {
+  decoded_at = @next_decoded_at()
+  if @arrivals.get(@got) is some(next) and next.at <= (decoded_at else next.at) {
+    @now = next.at
+    @got += 1
+    return "got {@got - 1}\n"
+  }
+
+  @now = try decoded_at
+  if @started_at is some(start) and @now > start + @freed * @band_ns { @printout.late_bands += 1 }
+  @decoder_free_at = @now
+  @used_memory -= @arrivals[@freed].size
+  @freed += 1
+  "freed {@freed - 1}\n"
+}
+
+// It puts off each band for as long as it may, which is until the one before begins to print.
+fn Model.next_decoded_at(self) -> Int? {
+  next = try @arrivals.get(@freed)
+  has_buffer_at = if @freed == 0 { 0 } else { (try @started_at) + (@freed - 1) * @band_ns }
+  max(max(next.at, has_buffer_at), @decoder_free_at) + next.decode_ns
+}
