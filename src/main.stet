@@ -1,4 +1,4 @@
-// bands --listen HOST:PORT
+// bands --listen HOST:PORT [--page-mib N]
 //
 // Sends pages to small printers in bands, and tells each printer when to start its sheet.
 // README.md has the protocol.
@@ -9,19 +9,22 @@ import tasks
 import server/listener
 import ./talk
 
+type Mebibytes = Int where 1 <= it <= 1 << 20
+
 data Options is cli.Cli {
-  listen: net.Address,  // where printers connect
+  listen: net.Address,         // where printers connect
+  page_mib: Mebibytes = 1024,  // memory for the pages that are being printed
 }
 
 // The exit code is 2 for a bad option, and 1 for any other failure.
 fn main() {
-  Options { listen: address } = cli.read<Options>("bands")
+  Options { listen: address, page_mib } = cli.read<Options>("bands")
   has_listened = listener.serve(
     address.host,
     address.port,
     talk.options,
     port => Console.line("listening on {address.line_with_port(port)}"),
-    connection => talk.handle_connection(edit connection),
+    connection => talk.handle_connection(edit connection, page_mib << 20),
     talk.send_goodbye,
   )
   if not has_listened { tasks.quit(1) }

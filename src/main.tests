@@ -2,7 +2,7 @@
 import random
 import sim
 import tasks
-import server/scenarios { checkpoint, send_sigterm, write_bytes }
+import server/scenarios { checkpoint, close, send_sigterm, wait, write_bytes }
 import ./band { Band }
 import ./model_printer { Printout }
 import ./page { Kind, Page }
@@ -12,7 +12,7 @@ const costs = "setup_ns=0 read_ns=0 raw_ns=0 runs_ns=0 changes_ns=0"
 const hello = "printer link=1000 round_trip_ns=0 memory=1000 band_rows=2 row_ns=1000000 {costs}\n"
 
 fn with_server(scenario: fn()) {
-  scenarios.run(main, settings: ["--listen", "127.0.0.1:8090"], scenario)
+  scenarios.run(main, settings: ["--listen", "127.0.0.1:8090", "--page-mib", "1"], scenario)
 }
 
 // Sends text on the named connection, which stays open, and returns what arrives within a second.
@@ -85,6 +85,73 @@ test "a message that's out of turn closes the connection" with scenarios {
 
     _ = send("c", hello + blank_page)
     expect send_last("c", each("freed 0\n", "got 1\n", blank_page)) == "error unexpected report\n"
+  })
+}
+
+// ## Slow printers, a full server and shutdown
+
+// Takes `blank_page` as far as the last report before the start.
+fn buffer_blank_page(connection: Str) {
+  expect send(connection, hello.replace("link=1000", "link=6000")) == "ok\n"
+  expect send(connection, blank_page).starts_with("sheet ")
+  expect send(connection, "got 0\nfreed 0\n") == ""
+}
+
+test "a printer on a slow link may be silent for as long as its bands take" with scenarios {
+  with_server(() => {
+    expect send("a", hello.replace("link=1000", "link=1")) == "ok\n"
+    expect send("a", "page kind=noise width=400 height=2 seed=0\n").starts_with("sheet ")
+    wait(200s)
+    expect send("a", "got 0\nfreed 0\n") == "start\ndone\n"
+  })
+}
+
+test "a printer that drags its sheet out is dropped" with scenarios {
+  with_server(() => {
+    buffer_blank_page("a")
+    wait(40s)
+    expect send("a", "got 1\n").starts_with("start\n")
+    wait(40s)
+    expect send_last("a", "") == ""
+  })
+}
+
+test "a page waits for the server's memory, which a printer frees by hanging up" with scenarios {
+  with_server(() => {
+    // Two of these don't fit in the server's mebibyte.
+    long_page = "page kind=blank width=8 height=3000 seed=0\n"
+    for name in ["a", "b"] {
+      expect send(name, hello.replace("band_rows=2", "band_rows=64")) == "ok\n"
+    }
+
+    expect send("a", long_page).starts_with("sheet ")
+    expect send("b", long_page) == ""
+    wait(30s)
+    expect send("b", "") == "refused reason=busy\n"
+
+    expect send("b", long_page) == ""
+    close("a")
+    expect send("b", "").starts_with("sheet ")
+  })
+}
+
+test "a shutdown finishes a moving sheet, and starts no other" with scenarios {
+  with_server(() => {
+    buffer_blank_page("moving")
+    buffer_blank_page("waiting")
+    expect send("moving", "got 1\n").starts_with("start\n")
+
+    since = checkpoint()
+    _ = tasks.all(
+      () => send_sigterm(),
+      () => {
+        wait(10s)
+        expect send_last("waiting", "got 1\n") == "error shutting down\n"
+        expect send_last("moving", "freed 1\ngot 2\nfreed 2\n") == "done\nerror shutting down\n"
+      },
+    )
+
+    expect since.exit_codes() == [0]
   })
 }
 

@@ -21,6 +21,17 @@ pub type Sheet {
   claim @loads.size == @frames.size
   claim every index, frame in @frames { @loads[index].size == frame.size }
 
+// How long the sheet would take if sending, decoding and printing never overlapped.
+pub fn Sheet.longest_time(self) -> Duration {
+  var total = 0s
+  for load in @loads {
+    working_ns = schedule.transfer_ns(load.size, @pace.link) + load.decode_ns
+    total += (working_ns + @pace.round_trip_ns + @pace.band_ns).ceil_div(1000) * 1us
+  }
+
+  total
+}
+
 // How to choose a band's encoding. Small frames make the most of the link and the memory, but a
 // printer with a fast link and a slow processor may only keep up with frames that decode quickly.
 type Preference = smallest | quickest

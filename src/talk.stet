@@ -1,7 +1,10 @@
 // Handles one printer's connection.
 import cores
 import net
+import tasks
 import server/listener { Connection }
+import server/slots
+import ./bitmap
 import ./feed { Feed }
 import ./page { Page }
 import ./printer { Printer }
@@ -10,21 +13,26 @@ import ./sheet { Sheet }
 
 const max_line_size = 1024
 
-// Reports pile up while the server writes. This is room for those of the longest page.
-const max_unread = 1 << 20
+// Reports pile up while the server writes. This is room for both of one band's.
+const report_bytes_per_band = 32
+
+// How long a page waits for other pages to free the server's memory.
+const queue_timeout = 30s
 
 pub const options: listener.Options = listener.Options {
-  shutdown_timeout: 4s,
+  shutdown_timeout: 30s,  // for moving sheets to finish
   files_per_connection: 0,
+  limits: tasks.Limits { cpu: :per_slice(2m) },  // The largest page takes several seconds.
 }
 
-pub fn handle_connection(edit connection: Connection) {
-  answer_requests(edit connection) catch Violation(violation) {
+// `page_memory` is the bytes that all connections share for their pages.
+pub fn handle_connection(edit connection: Connection, page_memory: Size) {
+  answer_requests(edit connection, page_memory) catch Violation(violation) {
     send(edit connection, "error {violation}\n")
   }
 }
 
-fn answer_requests(edit connection: Connection) {
+fn answer_requests(edit connection: Connection, page_memory: Size) {
   var described: Printer? = none
   loop {
     connection.mark_idle()
@@ -33,9 +41,28 @@ fn answer_requests(edit connection: Connection) {
         described = printer
         send(edit connection, "ok\n")
       }
-      :page(page) => print_page(edit connection, page, described else fail Violation.no_printer)
+      :page(page) =>
+        queue_page(edit connection, page, described else fail Violation.no_printer, page_memory)
     }
   }
+}
+
+fn queue_page(edit connection: Connection, page: Page, printer: Printer, page_memory: Size) {
+  // This covers the bitmap, a reduced copy, the frames, and the records of a band for each row.
+  bytes = page.height * (3 * bitmap.row_size_for(page.width) + 256)
+  has_run = slots.run_when_free_by_size(
+    "pages",
+    bytes,
+    page_memory,
+    queue_timeout,
+    page_memory / 2,
+    () => {
+      print_page(edit connection, page, printer)
+      true
+    },
+  )
+
+  if has_run is none { send(edit connection, "refused reason=busy\n") }
 }
 
 // The whole page is encoded before any of it is sent, and on another thread, so that this one is
@@ -50,7 +77,14 @@ fn print_page(edit connection: Connection, page: Page, printer: Printer) {
     send(edit connection, "notice reduced scale={prepared.sheet.scale} reason={reason.name}\n")
   }
 
-  send_sheet(edit connection, prepared.sheet)
+  // A slow printer is rightly silent for long stretches, so the limit is on the sheet as a whole.
+  // It also has to keep its place, since hanging up on it would spoil a sheet.
+  time_limit = 60s + prepared.sheet.longest_time() * 2
+  (connection.read_timeout, connection.write_timeout) = (time_limit, time_limit)
+  connection.evict_when_full = :never
+  tasks.limit_waits(time_limit, () => send_sheet(edit connection, prepared.sheet))
+  (connection.read_timeout, connection.write_timeout) = (none, none)
+  connection.evict_when_full = options.evict_when_full
 }
 
 fn send_sheet(edit connection: Connection, prepared: Sheet) {
@@ -58,11 +92,16 @@ fn send_sheet(edit connection: Connection, prepared: Sheet) {
   bands = "band_rows={prepared.band_rows} bands={prepared.frames.size} lead={prepared.times.lead}"
   send(edit connection, "sheet {size} {bands}\n")
 
+  max_unread = max_line_size + prepared.frames.size * report_bytes_per_band
   var progress = Feed.new(prepared)
   loop {
     match progress.next() {
-      :send(band) => send(edit connection, prepared.frames[band])
-      :start => send(edit connection, "start\n")
+      :send(band) => send(edit connection, prepared.frames[band], max_unread)
+      :start => {
+        // A server that's shutting down can't promise the rest of the bands.
+        if listener.is_stopping() { fail listener.EndReason.draining }
+        send(edit connection, "start\n")
+      }
       :listen => {
         line = connection.read_line(max_line_size)
         report = protocol.parse_report(line) else fail Violation.bad_report
@@ -75,7 +114,7 @@ fn send_sheet(edit connection: Connection, prepared: Sheet) {
 
 // Unlike `Connection.send`, this never holds a band back, and can't deadlock with a printer that's
 // sending reports.
-fn send(edit connection: Connection, bytes: [u8]) {
+fn send(edit connection: Connection, bytes: [u8], max_unread: Size = max_line_size) {
   connection.send_while_reading(bytes, max_unread)
 }
 
@@ -84,6 +123,7 @@ pub fn send_goodbye(socket: net.Conn, reason: listener.EndReason) {
   match reason {
     :full => _ = Net.write(socket, "error server full\n")
     :too_long => _ = Net.write(socket, "error line too long\n")
-    :draining | :idle | :stopped(_) | :closed | :aborted => {}
+    :draining => _ = Net.write(socket, "error shutting down\n")
+    :idle | :stopped(_) | :closed | :aborted => {}
   }
 }
