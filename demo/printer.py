@@ -1,0 +1,160 @@
+#!/usr/bin/env python3
+"""A pretend printer. It asks for one page, prints it in real time, and saves it as a PBM file.
+
+usage: printer.py HOST:PORT OUT.pbm [name=value ...]
+
+Any field of the `printer` or `page` request can be given. It shares no code with the server.
+"""
+import select
+import socket
+import struct
+import sys
+import time
+import zlib
+
+# A4 at 600 dots per inch, in about three seconds.
+PRINTER = dict(link=250_000, round_trip_ns=20_000_000, memory=1_000_000, band_rows=64, row_ns=450_000,
+               setup_ns=200_000, read_ns=20, raw_ns=10, runs_ns=60, changes_ns=120)
+PAGE = dict(kind="report", width=4960, height=7016, seed=1)
+ENCODINGS = ["raw", "runs", "changes"]
+HEADER = struct.Struct(">BBHHHI")
+
+
+def unpack_runs(code):
+    out, at = bytearray(), 0
+    while at < len(code):
+        control = code[at]
+        if control < 128:
+            out += code[at + 1:at + control + 2]
+            at += control + 2
+        else:
+            out += code[at + 1:at + 2] * (control - 126)
+            at += 2
+    return out
+
+
+def decode(frame):
+    _, encoding, _, rows, row_size, _ = HEADER.unpack_from(frame)
+    payload = frame[HEADER.size:-4]
+    dots = payload if ENCODINGS[encoding] == "raw" else unpack_runs(payload)
+    if len(dots) != rows * row_size:
+        raise ValueError("a band has the wrong size")
+    if ENCODINGS[encoding] == "changes":
+        above = 0
+        for at in range(0, len(dots), row_size):
+            above ^= int.from_bytes(dots[at:at + row_size], "big")
+            dots[at:at + row_size] = above.to_bytes(row_size, "big")
+    return bytes(dots)
+
+
+class Job:
+    """One page. Times are in nanoseconds, on the monotonic clock."""
+
+    def __init__(self, address, **fields):
+        self.printer = {name: int(fields.pop(name, value)) for name, value in PRINTER.items()}
+        self.page = PAGE | fields
+        self.lines, self.sheet, self.frames, self.arrived_at = [], {}, [], []
+        self.got = self.freed = self.late = self.memory = self.peak_memory = 0
+        self.link_free_at = self.decoder_free_at = 0
+        self.started_at = None
+        with socket.create_connection(address) as self.socket:
+            self.socket.setsockopt(socket.IPPROTO_TCP, socket.TCP_NODELAY, 1)
+            for command, values in ("printer", self.printer), ("page", self.page):
+                self.say(" ".join([command] + [f"{name}={value}" for name, value in values.items()]))
+            self.run()
+
+    def say(self, line):
+        self.socket.sendall(f"{line}\n".encode())
+
+    def run(self):
+        unread = bytearray()
+        while not (self.lines and self.lines[-1].startswith(("done", "refused", "error"))):
+            if select.select([self.socket], [], [], self.report())[0]:
+                data = self.socket.recv(1 << 20)
+                if not data:
+                    raise ConnectionError("the server hung up")
+                unread += data
+                while size := self.receive(unread):
+                    del unread[:size]
+
+    def receive(self, unread):
+        """Takes in the first message and returns its size, or 0 if it hasn't all come."""
+        is_frame = unread[:1] == b"\x02"
+        size = 16 + int.from_bytes(unread[8:12], "big") if is_frame else unread.find(b"\n") + 1
+        if not 0 < size <= len(unread):
+            return 0
+        transfer_ns = size * 10**9 // self.printer["link"]
+        self.link_free_at = max(self.link_free_at, time.monotonic_ns()) + transfer_ns
+        if is_frame:
+            self.receive_frame(bytes(unread[:size]))
+        else:
+            self.receive_line(unread[:size - 1].decode())
+        return size
+
+    def receive_line(self, line):
+        self.lines.append(line)
+        if line == "start":
+            self.started_at = self.link_free_at
+        elif line.startswith("sheet "):
+            self.sheet = {name: int(n) for name, n in (word.split("=") for word in line.split()[1:])}
+            self.memory = 2 * self.sheet["band_rows"] * ((self.sheet["width"] + 7) // 8)
+
+    def receive_frame(self, frame):
+        if zlib.crc32(frame[:-4]) != int.from_bytes(frame[-4:], "big"):
+            raise ValueError("a band is damaged")
+        self.frames.append(frame)
+        self.arrived_at.append(self.link_free_at)
+        self.memory += len(frame)
+        self.peak_memory = max(self.peak_memory, self.memory)
+
+    def report(self):
+        """Sends the reports that are due, and returns the seconds until the next, if there is one."""
+        now, upcoming = time.monotonic_ns(), []
+        while self.got < len(self.frames):
+            if self.arrived_at[self.got] > now:
+                upcoming.append(self.arrived_at[self.got])
+                break
+            self.say(f"got {self.got}")
+            self.got += 1
+        while self.freed < self.got and (self.freed == 0 or self.started_at):
+            band, frame = self.freed, self.frames[self.freed]
+            has_buffer_at = self.due_at(band - 1) if band > 0 else 0
+            decoded_at = max(self.arrived_at[band], self.decoder_free_at, has_buffer_at) + self.cost(frame)
+            if decoded_at > now:
+                upcoming.append(decoded_at)
+                break
+            self.late += band > 0 and decoded_at > self.due_at(band)
+            self.decoder_free_at = decoded_at
+            self.memory -= len(frame)
+            self.say(f"freed {band}")
+            self.freed += 1
+        return (min(upcoming) - now) / 1e9 if upcoming else None
+
+    def due_at(self, band):
+        return self.started_at + band * self.sheet["band_rows"] * self.sheet["scale"] * self.printer["row_ns"]
+
+    def cost(self, frame):
+        _, encoding, _, rows, row_size, _ = HEADER.unpack_from(frame)
+        return (self.printer["setup_ns"] + len(frame) * self.printer["read_ns"]
+                + rows * row_size * self.printer[f"{ENCODINGS[encoding]}_ns"])
+
+    def dots(self):
+        return b"".join(decode(frame) for frame in self.frames)
+
+
+def main():
+    if len(sys.argv) < 3:
+        sys.exit(__doc__)
+    host, port = sys.argv[1].rsplit(":", 1)
+    job = Job((host, int(port)), **dict(word.split("=", 1) for word in sys.argv[3:]))
+    print("\n".join(job.lines))
+    if job.lines[-1] != "done":
+        sys.exit(1)
+    with open(sys.argv[2], "wb") as out:
+        out.write(f"P4 {job.sheet['width']} {job.sheet['height']}\n".encode() + job.dots())
+    counts = ", ".join(f"{sum(f[1] == code for f in job.frames)} {name}" for code, name in enumerate(ENCODINGS))
+    print(f"bands: {counts}; {job.late} late; memory: {job.peak_memory} of {job.printer['memory']} bytes")
+
+
+if __name__ == "__main__":
+    main()

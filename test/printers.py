@@ -1,0 +1,75 @@
+#!/usr/bin/env python3
+"""Runs the built server against the demo's printer, for what a simulation can't show: real
+sockets and time, a second decoder, the largest pages and many callers."""
+import os
+import subprocess
+import sys
+import time
+from concurrent.futures import ThreadPoolExecutor
+from pathlib import Path
+
+sys.dont_write_bytecode = True
+sys.path.insert(0, str(Path(__file__).resolve().parent.parent / "demo"))
+from printer import ENCODINGS, Job
+
+ADDRESS = ("127.0.0.1", int(os.environ["PORT"]))
+
+# No real printer is this fast, so its bands are late. It's for tests that aren't about time.
+INSTANT = dict(link=10**12, round_trip_ns=0, row_ns=1000, setup_ns=0, read_ns=0, raw_ns=0, runs_ns=0, changes_ns=0)
+LARGEST = INSTANT | dict(kind="noise", width=16_384, height=20_480)
+
+
+def printed(**fields):
+    job = Job(ADDRESS, **fields)
+    assert job.lines[-2:] == ["start", "done"], job.lines
+    assert job.peak_memory <= job.printer["memory"]
+    assert len(job.dots()) == (job.sheet["width"] + 7) // 8 * job.sheet["height"]
+    return job
+
+
+def every_encoding_gives_the_same_dots():
+    pages = set()
+    for code, name in enumerate(ENCODINGS):
+        too_slow = {f"{other}_ns": 10**6 for other in ENCODINGS if other != name}
+        job = printed(**INSTANT | too_slow, width=1237, height=1754)
+        assert {frame[1] for frame in job.frames} == {code}
+        pages.add(job.dots())
+    assert len(pages) == 1 and any(pages.pop())
+
+
+def the_readmes_examples(pool):
+    full, reduced = pool.map(lambda fields: printed(**fields), [{}, dict(memory=300_000)])
+    assert full.lines[1] == "sheet width=4960 height=7016 scale=1 band_rows=64 bands=110 lead=54"
+    assert reduced.lines[1] == "notice reduced scale=2 reason=link"
+
+
+def the_largest_pages_leave_a_moving_sheet_on_time(pool):
+    # This prints for six seconds, and holds less than a second and a half of bands.
+    moving = pool.submit(printed, kind="noise", width=800, height=600, band_rows=10, row_ns=10**7,
+                         memory=16_000, round_trip_ns=10**9)
+    time.sleep(0.5)
+    most_bands = pool.submit(printed, **LARGEST, band_rows=1, memory=10**12)
+    largest_bands = pool.submit(printed, **LARGEST, band_rows=1024, memory=7_000_000)
+    hopeless = Job(ADDRESS, **LARGEST | dict(link=1, memory=100_000))
+    assert hopeless.lines == ["ok", "refused reason=link"], hopeless.lines
+    assert most_bands.result().dots() == largest_bands.result().dots()
+    assert moving.result().sheet["scale"] == 1 and moving.result().late == 0
+
+
+def many_printers_each_get_their_own_page(pool):
+    pages = list(pool.map(lambda n: printed(**INSTANT, width=620, height=877, seed=n % 50).dots(), range(100)))
+    assert pages[:50] == pages[50:] and len(set(pages)) == 50
+
+
+server = subprocess.Popen([os.environ["PROGRAM"], "--listen", "%s:%d" % ADDRESS], stdout=subprocess.PIPE)
+try:
+    assert server.stdout.readline().startswith(b"listening on ")
+    with ThreadPoolExecutor(100) as threads:
+        every_encoding_gives_the_same_dots()
+        the_readmes_examples(threads)
+        the_largest_pages_leave_a_moving_sheet_on_time(threads)
+        many_printers_each_get_their_own_page(threads)
+    server.terminate()
+    assert server.wait(10) == 0
+finally:
+    server.kill()
