@@ -5,6 +5,10 @@
   quarter and an eighth of the resolution, and then refuses the page, since less is unreadable.
 - **Where do the bitmaps come from?** SPEC.md calls them made up, so the server draws them from a
   kind, a size and a seed. Nothing is uploaded or saved.
+- **How hard should the server try before it reduces a page?** At each resolution it tries every
+  band in its smallest encoding, and then every band in the one that's quickest to send and decode.
+  It doesn't search other mixes, or other band heights, so a page that only such a mix would save
+  is reduced.
 - **Who may call?** SPEC.md names no sign-in, so any printer that can reach the port may.
 
 ## Rules that must always hold
@@ -14,3 +18,15 @@
 4. A band that was damaged on the way is noticed, and not printed.
 5. My page loses resolution only if it can't keep up, and then I'm told.
 6. My sheet doesn't wait for more bands than it needs.
+
+## Other rules
+- An encoding that doesn't fit the printer, or takes longer to decode than a band takes to print,
+  is used only if the band has no better one.
+- A reduced band has the printer's `band_rows` divided by the scale, rounded up.
+- A reduced page is dithered, so gray keeps its tone and a thin line turns dotted.
+- A notice gives the reason why full resolution failed. A refusal gives the reason for an eighth.
+- A page waits up to 30 s for the server's memory, and is then refused as `busy`. One address may
+  hold half of that memory, and a page that's larger than its share runs by itself.
+- A printer is dropped if it's silent for 60 s between pages. It's also dropped if its sheet takes
+  60 s more than twice the time for all its sending, round trips, decoding and printing.
+- After SIGTERM no sheet is started, and moving sheets have about 30 s to finish.

@@ -2,3 +2,114 @@
 
 A TCP server that sends page images to a small printer in horizontal bands, and decides when enough
 is buffered to start paper that can't stop.
+
+It draws a made-up page, and encodes each band as raw rows, runs or changes from the row above. From
+the printer's link speed, memory and decoding costs, it works out the *lead*: the fewest bands that
+the printer has to hold before the sheet can start. A page that can't keep up is sent at a half, a
+quarter or an eighth of the resolution, with a notice.
+
+## Running it
+
+    stet build
+    tmp/main --listen 127.0.0.1:9100
+
+`--page-mib` is the server's memory for pages in progress (1024 by default). There's no sign-in.
+
+demo/printer.py is a pretend printer, which prints an A4 page in real time and saves the picture:
+
+    $ python3 demo/printer.py 127.0.0.1:9100 tmp/page.pbm
+    ok
+    sheet width=4960 height=7016 scale=1 band_rows=64 bands=110 lead=54
+    start
+    done
+    bands: 0 raw, 45 runs, 65 changes; 0 late; memory: 999994 of 1000000 bytes
+
+Add `memory=300000`, and the page comes after `notice reduced scale=2 reason=link`.
+
+## The protocol
+Everything but a band is a line of at most 1024 bytes. A request's fields are all required, and may
+come in any order.
+
+    printer link=6000 round_trip_ns=0 memory=1000 …    →
+                                                       ←  ok
+    page kind=blank width=80 height=6 seed=0           →
+                                                       ←  sheet width=80 height=6 scale=1 band_rows=2 bands=3 lead=2
+                                                       ←  (band 0) (band 1)
+    got 0, freed 0, got 1 (a line each)                →
+                                                       ←  start
+                                                       ←  (band 2)
+    freed 1, got 2, freed 2                            →
+                                                       ←  done
+
+**`printer`** gives the printer's worst case. It may be sent again between pages.
+
+| Field | Meaning | Range |
+|-|-|-|
+| `link` | bytes per second, from the server | 1 to 10^12 |
+| `round_trip_ns` | from sending a report until the server's answer begins to arrive | 0 to 10^10 |
+| `memory` | bytes for two decoded bands and all undecoded frames | 1 to 10^12 |
+| `band_rows` | rows in a band, at full resolution | 1 to 1024 |
+| `row_ns` | for the paper to move one row, at full resolution | 1 to 10^9 |
+| `setup_ns` | decoding cost for each band | 0 to 10^10 |
+| `read_ns` | decoding cost for each byte of a frame | 0 to 10^10 |
+| `raw_ns`, `runs_ns`, `changes_ns` | decoding cost for each decoded byte, by encoding | 0 to 10^10 |
+
+**`page`** has a `kind` (`blank`, `text`, `photo`, `report` or `noise`), a `width` up to 16384, a
+`height` up to 20480 and a `seed`. Send it only once the previous sheet has finished printing. The
+answer is one of these:
+- `sheet …`, whose sizes are in the dots that are sent. Each covers `scale` by `scale` of the
+  printer's dots. If that's over 1, `notice reduced scale=N reason=R` comes first.
+- `refused reason=R`, after which the printer may ask again.
+
+The reason is `memory` (a band doesn't fit), `decoding` (a band takes longer to decode than to
+print), `link` (a band comes late even if the sheet starts with the memory full) or `busy` (the
+server has no room). Any mistake gets `error …`, and the connection is closed.
+
+**The printer** reports `got N` when band N has arrived and passed its check, and `freed N` when it
+has decoded the band and dropped its frame. Bands count from 0. It decodes band 0 at once, begins
+to print it at `start`, and decodes each other band while the one before is printing. If a frame is
+damaged, it hangs up and asks again. `done` follows the last `freed`.
+
+**A frame** has these fields, which are big-endian:
+
+| Bytes | Field |
+|-|-|
+| 1 | 2, which no line begins with |
+| 1 | encoding: 0 raw, 1 runs, 2 changes |
+| 2, 2, 2 | band number, rows, bytes in a row |
+| 4 | payload size |
+| … | payload |
+| 4 | CRC-32 (as in zlib) of all of the above |
+
+- *Raw* rows are padded to whole bytes. A set bit is black, and the highest bit is leftmost.
+- *Runs* pack those bytes. A control byte `c` under 128 is followed by `c + 1` bytes to copy. Any
+  other is followed by one byte to repeat `c - 126` times.
+- *Changes* XOR each row with the one above, and pack the result as runs. The band's first row is
+  left as it is.
+
+## What's proved
+- **Bands stand alone.** A sheet's frames are its bitmap's bands, all of them and in order. Each
+  decodes exactly from its own bytes, by the reference decoder in src/band.stet. A frame with any
+  one byte changed fails its check.
+- **The start is safe, by the printer's own figures.** Every sheet has a timetable in which each
+  band arrives and is decoded before the paper reaches it. The feed, which decides what to send
+  next, gives the start only after the printer has confirmed the lead and decoded band 0. From then
+  on it releases each band as soon as there's room.
+- **Memory never overflows.** The frames that the feed has released, less those that the printer has
+  reported freed, always fit beside two decoded bands. That holds however slow the printer is.
+- **The start isn't needlessly late.** For a given set of frames, the scheduler finds a safe
+  timetable if there is one, and none has a smaller lead.
+- **A sheet carries a notice exactly when it's reduced,** and has the best resolution at which the
+  server's attempts succeeded.
+- No line from a printer makes the parser panic.
+
+## What's only tested
+- That the connection's code sends just what the feed decides, and the notice.
+- That a printer which keeps to its figures is really never late. The tests print on a model of one,
+  with generated figures, and on the pretend printer in real time. The server doesn't measure the
+  figures, so a printer that's slower than it said can spoil its sheet.
+- The choice of encodings, and so that a page which could keep up isn't reduced or refused.
+- How pages are drawn, and how they look when reduced. Drawing keeps its run-time checks, and a
+  failed one would end just that connection, before any of its sheet is sent.
+- That the frames follow the format above, by hand-worked cases and the pretend printer's decoder.
+- Time limits, the server's memory, shutdown, and many printers at once.
