@@ -90,7 +90,7 @@ damaged, it hangs up and asks again. `done` follows the last `freed`.
 ## What's proved
 - **Bands stand alone.** A sheet's frames are its bitmap's bands, all of them and in order. Each
   decodes exactly from its own bytes, by the reference decoder in src/band.stet. A frame with any
-  one byte changed fails its check.
+  one byte changed is refused as damaged.
 - **The start is safe, by the printer's own figures.** Every sheet has a timetable in which each
   band arrives and is decoded before the paper reaches it. The feed, which decides what to send
   next, gives the start only after the printer has confirmed the lead and decoded band 0. From then

@@ -73,10 +73,13 @@ fn is_intact(frame: [u8]) -> Bool {
   crc.crc32(0, frame[..end]) == frame.load_be32(end)
 }
 
-// A frame with any one byte changed fails its check.
+// A good frame with any one byte changed is refused as damaged.
 pub proof fn damage_is_noticed(frame: [u8], at: Int, byte: u8) {
-  require frame.size >= check_size, is_intact(frame), 0 <= at < frame.size, byte != frame[at]
-  claim not is_intact(frame.with_item_at(at, byte))
+  require frame.size >= header_size + check_size,
+    is_intact(frame),
+    0 <= at < frame.size,
+    byte != frame[at]
+  claim decode(frame.with_item_at(at, byte)) fails :damaged
 
   if at < frame.size - check_size {
     crc.crc32_shows_change(0, frame[..frame.size - check_size], at, byte)
@@ -137,7 +140,6 @@ fn apply_changes(changes: [u8], row_size: RowSize) -> List<u8> {
 
   var dots = List<u8>()
   for at, change in changes {
-    invariant dots.size == at
     invariant every original: List<u8> {
       if are_changes(changes, original, row_size) { dots == original[..at] }
     }

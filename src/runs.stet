@@ -36,6 +36,8 @@ pub fn pack(bytes: [u8]) -> List<u8> {
   var code = List<u8>(), at = 0
   while at < bytes.size {
     invariant 0 <= at <= bytes.size and code.size <= 2 * at
+
+    // The packets so far stand for the bytes so far.
     invariant is_whole(code) and expansion(code) == bytes[..at]
 
     spec before = code
@@ -50,8 +52,6 @@ pub fn pack(bytes: [u8]) -> List<u8> {
     }
 
     spec packet = code[before.size..]
-    prove code == before + packet
-    prove is_whole(packet) and expansion(packet) == bytes[at..at + size]
     proof joined(before, packet)
     at += size
   }
@@ -66,7 +66,7 @@ pub fn unpack(code: [u8], size: Size) -> List<u8>? {
 
   var bytes = List<u8>(), rest = code
   while not rest.is_empty() {
-    invariant is_whole(code) == is_whole(rest)
+    // What has been unpacked, and what the rest stands for, make up the whole.
     invariant expansion(code) == bytes + expansion(rest)
 
     control = Int(rest[0])

@@ -99,6 +99,8 @@ pub fn plan(loads: [Load], pace: Pace) -> Timetable fails Shortfall {
   var lowest = 1
   while lowest < best.lead {
     invariant is_safe(best, loads, pace) and lowest >= 1
+
+    // A lead that fails rules out every smaller one too.
     invariant every other: Timetable {
       if is_safe(other, loads, pace) { lowest <= other.lead }
     }
@@ -118,8 +120,6 @@ fn largest_lead(loads: [Load], room: Size) -> Size {
 
   var held = 0
   for band in 1..loads.size {
-    invariant held == bytes_of(loads, 1, band) and held <= room
-
     held += loads[band].size
     if held > room { return band }
   }
@@ -141,7 +141,6 @@ fn predict(loads: [Load], pace: Pace, lead: Size) -> Timetable? {
   var oldest = 1, held = 0  // The frames from `oldest` on are in memory.
   for band in 1..loads.size {
     invariant arrived.size == band and decoded.size == band and arrived[0] == 0
-    invariant 1 <= oldest <= band and held == bytes_of(loads, oldest, band)
     invariant oldest == 1 or bytes_of(loads, oldest - 1, band) > pace.room
     invariant every done in 0..band { 0 <= arrived[done] <= decoded[done] <= done * pace.band_ns }
     invariant every a in 0..band {
@@ -149,6 +148,8 @@ fn predict(loads: [Load], pace: Pace, lead: Size) -> Timetable? {
     }
 
     invariant every done in 1..band { is_in_time(lead, arrived, decoded, loads, pace, done) }
+
+    // No safe timetable is ever ahead of this one, unless it has a larger lead.
     invariant every other: Timetable {
       if is_safe(other, loads, pace) and other.lead <= lead {
         every done in 0..band {
@@ -162,7 +163,6 @@ fn predict(loads: [Load], pace: Pace, lead: Size) -> Timetable? {
     held += load.size
     while held > pace.room {
       invariant 1 <= oldest <= band and held == bytes_of(loads, oldest, band + 1)
-      invariant oldest == 1 or bytes_of(loads, oldest - 1, band + 1) > pace.room
 
       held -= loads[oldest].size
       oldest += 1

@@ -135,12 +135,6 @@ fn encode_page(bitmap: Bitmap, printer: Printer, scale: Scale, preference: Prefe
   var frames = List<List<u8>>(), loads = List<Load>()
   for index in 0..bitmap.band_count(band_rows) {
     invariant frames.size == index and loads.size == index
-    invariant every done, frame in frames {
-      band.carries(frame, bitmap.band(band_rows, done))
-        and loads[done].size == frame.size
-        and loads[done].decode_ns
-          == decode_ns(frame, bitmap.band(band_rows, done).dots.size, printer)
-    }
 
     Encoded { frame, load } =
       take encode_best(bitmap.band(band_rows, index), printer, pace, preference)
@@ -165,8 +159,6 @@ fn encode_best(source: Band, printer: Printer, pace: Pace, preference: Preferenc
 
   var best = encode_as(source, :raw, printer)
   for encoding in [Encoding.runs, Encoding.changes] {
-    invariant is_encoding_of(best, source, printer)
-
     other = encode_as(source, encoding, printer)
     if rank(other.load, pace, preference) < rank(best.load, pace, preference) { best = other }
   }
