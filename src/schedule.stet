@@ -71,6 +71,15 @@ spec fn is_in_time(
   }
 }
 
+pub spec fn all_fit(loads: [Load], pace: Pace) -> Bool {
+  every load in loads { load.size <= pace.room }
+}
+
+// Band 0 is decoded before the start, so it may take any time.
+pub spec fn all_decode_in_time(loads: [Load], pace: Pace) -> Bool {
+  every band in 1..loads.size { loads[band].decode_ns <= pace.band_ns }
+}
+
 // The size of the frames from `first` up to `end`.
 pub spec fn bytes_of(loads: [Load], first: Int, end: Int) -> Int {
   if 0 <= first <= end <= loads.size { loads[first..end].sum(load => load.size) } else { 0 }
@@ -92,6 +101,10 @@ pub fn plan(loads: [Load], pace: Pace) -> Timetable fails Shortfall {
     if is_safe(other, loads, pace) { succeeds and result.lead <= other.lead }
   }
 
+  // A failure names the first thing that's short, so the link is only blamed if nothing else is.
+  claim (fails :memory) == not all_fit(loads, pace)
+  claim (fails :decoding) == (all_fit(loads, pace) and not all_decode_in_time(loads, pace))
+
   if loads.any(load => load.size > pace.room) { fail Shortfall.memory }
   if loads[1..].any(load => load.decode_ns > pace.band_ns) { fail Shortfall.decoding }
 
@@ -110,6 +123,27 @@ pub fn plan(loads: [Load], pace: Pace) -> Timetable fails Shortfall {
   }
 
   best
+}
+
+// Whether no band of `lighter` asks more than in `loads`. Band 0 only has to fit.
+pub spec fn is_no_heavier(lighter: [Load], loads: [Load], pace: Pace) -> Bool {
+  lighter.size == loads.size and all_fit(lighter, pace) and every band in 1..loads.size {
+    lighter[band].size <= loads[band].size and lighter[band].decode_ns <= loads[band].decode_ns
+  }
+}
+
+// Smaller frames and quicker decoding never make a band late.
+pub proof fn lighter_is_safe(times: Timetable, lighter: [Load], loads: [Load], pace: Pace) {
+  require is_safe(times, loads, pace), is_no_heavier(lighter, loads, pace)
+  claim is_safe(times, lighter, pace)
+
+  prove every first in 1..=loads.size {
+    every end in first..=loads.size { bytes_of(lighter, first, end) <= bytes_of(loads, first, end) }
+  }
+
+  prove every band in 1..loads.size {
+    transfer_ns(lighter[band].size, pace.link) <= transfer_ns(loads[band].size, pace.link)
+  }
 }
 
 // Band 0 isn't counted, since its frame is freed before the start.
