@@ -48,6 +48,9 @@ pub fn encode(band: Band, encoding: Encoding) -> List<u8> {
   frame
 }
 
+// A claim about a band's frames never holds just because there are none.
+pub proof fn can_encode(band: Band, encoding: Encoding) { claim encode(band, encoding) returns _ }
+
 // Whether a printer that's given just this frame decodes this band.
 pub spec fn carries(frame: [u8], band: Band) -> Bool {
   frame.size <= 1 << 48 and decode(frame) returns decoded and decoded == band

@@ -1,5 +1,7 @@
 // Prepares a page for one printer: it chooses the resolution and each band's encoding, and plans
 // the start.
+part keeping_up
+
 import ./band { Band, Encoding, RowCount }
 import ./bitmap { Bitmap, Height, Scale, Width }
 import ./printer { Cost, Printer }
@@ -50,6 +52,12 @@ pub fn prepare(page: Bitmap, printer: Printer) -> Prepared fails Shortfall {
     if at_scale(page, printer, scale) succeeds { succeeds and result.sheet.scale <= scale }
   }
 
+  // A page is neither refused nor reduced any further if it keeps up at some resolution, in its
+  // smallest encodings or in its quickest.
+  claim every scale: Scale {
+    if page_keeps_up(page, printer, scale) { succeeds and result.sheet.scale <= scale }
+  }
+
   full = at_scale(page, printer, 1) catch reason {
     reduced = at_scale(page, printer, 2) catch _ {
       at_scale(page, printer, 4) catch _ { at_scale(page, printer, 8) }
@@ -66,6 +74,8 @@ fn at_scale(page: Bitmap, printer: Printer, scale: Scale) -> Sheet fails Shortfa
     result.scale == scale and shows_page(result, page) and suits(result, printer)
   }
 
+  claim if page_keeps_up(page, printer, scale) { succeeds }
+
   if scale == 1 { fit(page, printer, scale) } else { fit(page.reduced(scale), printer, scale) }
 }
 
@@ -73,6 +83,8 @@ fn fit(bitmap: Bitmap, printer: Printer, scale: Scale) -> Sheet fails Shortfall 
   claim if succeeds {
     result.scale == scale and shows(result, bitmap) and suits(result, printer)
   }
+
+  claim if keeps_up(bitmap, printer, scale) { succeeds }
 
   encode_page(bitmap, printer, scale, :smallest) catch _ {
     encode_page(bitmap, printer, scale, :quickest)
@@ -97,7 +109,8 @@ spec fn shows(sheet: Sheet, bitmap: Bitmap) -> Bool {
 // Whether the sheet was planned with this printer's figures.
 spec fn suits(sheet: Sheet, printer: Printer) -> Bool {
   row_size = (sheet.width + 7) / 8
-  sheet.pace.link == printer.link
+  sheet.band_rows == rows_at(printer, sheet.scale)
+    and sheet.pace.link == printer.link
     and sheet.pace.round_trip_ns == printer.round_trip_ns
     and sheet.pace.band_ns == sheet.band_rows * sheet.scale * printer.row_ns
     and sheet.pace.room + 2 * sheet.band_rows * row_size == printer.memory
@@ -124,6 +137,12 @@ fn encode_page(bitmap: Bitmap, printer: Printer, scale: Scale, preference: Prefe
     result.scale == scale and shows(result, bitmap) and suits(result, printer)
   }
 
+  claim if succeeds {
+    are_preferred(result.loads, bitmap, printer, scale, preference)
+  }
+
+  claim if keeps_up_as(bitmap, printer, scale, preference) { succeeds }
+
   // A band covers about as much paper at every resolution.
   band_rows: RowCount = printer.band_rows.ceil_div(scale)
 
@@ -135,11 +154,29 @@ fn encode_page(bitmap: Bitmap, printer: Printer, scale: Scale, preference: Prefe
   var frames = List<List<u8>>(), loads = List<Load>()
   for index in 0..bitmap.band_count(band_rows) {
     invariant frames.size == index and loads.size == index
+    invariant every done, load in loads {
+      is_best(load, bitmap.band(band_rows, done), printer, pace, preference)
+    }
 
     Encoded { frame, load } =
       take encode_best(bitmap.band(band_rows, index), printer, pace, preference)
     frames.push(frame)
     loads.push(load)
+  }
+
+  prove pace == pace_at(bitmap, printer, scale) and band_rows == rows_at(printer, scale)
+
+  // Whatever timetable is safe for other preferred encodings is safe for these.
+  prove every others: List<Load> {
+    every times: Timetable {
+      if are_preferred(others, bitmap, printer, scale, preference)
+          and schedule.is_safe(times, others, pace) {
+        schedule.is_safe(times, loads, pace)
+      }
+    }
+  } by {
+    prove every index in 1..loads.size { is_usable(others[index], pace) }
+    schedule.lighter_is_safe(times, loads, others, pace)
   }
 
   times = schedule.plan(loads, pace)
@@ -154,8 +191,26 @@ spec fn is_encoding_of(encoded: Encoded, source: Band, printer: Printer) -> Bool
     and encoded.load.decode_ns == decode_ns(encoded.frame, source.dots.size, printer)
 }
 
+spec fn is_best(
+  load: Load,
+  source: Band,
+  printer: Printer,
+  pace: Pace,
+  preference: Preference,
+) -> Bool {
+  is_preferred(load, source, printer, pace, preference)
+    // An encoding that doesn't fit, or is too slow to decode, is only used if there's no better.
+    and (load.size <= pace.room) == can_fit(source, printer, pace)
+    and is_usable(load, pace) == can_be_used(source, printer, pace)
+    // Of two frames of one size, it's the one that decodes sooner.
+    and every other in loads_of(source, printer) {
+      if other.size == load.size { load.decode_ns <= other.decode_ns }
+    }
+}
+
 fn encode_best(source: Band, printer: Printer, pace: Pace, preference: Preference) -> Encoded {
   claim is_encoding_of(result, source, printer)
+  claim is_best(result.load, source, printer, pace, preference)
 
   var best = encode_as(source, :raw, printer)
   for encoding in [Encoding.runs, Encoding.changes] {
@@ -178,6 +233,7 @@ fn rank(load: Load, pace: Pace, preference: Preference) -> (Bool, Bool, Int, Int
 
 fn encode_as(source: Band, encoding: Encoding, printer: Printer) -> Encoded {
   claim is_encoding_of(result, source, printer)
+  claim result.load == load_of(source, encoding, printer)
 
   frame = band.encode(source, encoding)
   byte_ns: Cost = match encoding {
