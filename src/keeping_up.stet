@@ -72,6 +72,21 @@ spec fn is_usable(load: Load, pace: Pace) -> Bool {
   load.size <= pace.room and load.decode_ns <= pace.band_ns
 }
 
+spec fn page_shortfall(page: Bitmap, printer: Printer, scale: Scale) -> Shortfall {
+  shortfall(if scale == 1 { page } else { page.reduced(scale) }, printer, scale)
+}
+
+// What to blame if the bitmap doesn't keep up. The memory or the decoding is only blamed if no
+// choice of encodings would get round it.
+spec fn shortfall(bitmap: Bitmap, printer: Printer, scale: Scale) -> Shortfall {
+  rows = rows_at(printer, scale)
+  pace = pace_at(bitmap, printer, scale)
+  count = bitmap.band_count(rows)
+  all_fit = every index in 0..count { can_fit(bitmap.band(rows, index), printer, pace) }
+  all_decode = every index in 1..count { can_be_used(bitmap.band(rows, index), printer, pace) }
+  if not all_fit { :memory } else if not all_decode { :decoding } else { :link }
+}
+
 // Whether the frame fits in some encoding.
 spec fn can_fit(source: Band, printer: Printer, pace: Pace) -> Bool {
   any load in loads_of(source, printer) { load.size <= pace.room }

@@ -58,6 +58,14 @@ pub fn prepare(page: Bitmap, printer: Printer) -> Prepared fails Shortfall {
     if page_keeps_up(page, printer, scale) { succeeds and result.sheet.scale <= scale }
   }
 
+  // A notice says what's short at full resolution, and a refusal says what's short at an eighth.
+  claim if succeeds and result.notice is some(told) { told == page_shortfall(page, printer, 1) }
+  claim if fails told { told == page_shortfall(page, printer, 8) }
+
+  // So every page ends in a sheet or a refusal.
+  claim never panics
+  claim terminates
+
   full = at_scale(page, printer, 1) catch reason {
     reduced = at_scale(page, printer, 2) catch _ {
       at_scale(page, printer, 4) catch _ { at_scale(page, printer, 8) }
@@ -75,6 +83,7 @@ fn at_scale(page: Bitmap, printer: Printer, scale: Scale) -> Sheet fails Shortfa
   }
 
   claim if page_keeps_up(page, printer, scale) { succeeds }
+  claim if fails reason { reason == page_shortfall(page, printer, scale) }
 
   if scale == 1 { fit(page, printer, scale) } else { fit(page.reduced(scale), printer, scale) }
 }
@@ -85,6 +94,7 @@ fn fit(bitmap: Bitmap, printer: Printer, scale: Scale) -> Sheet fails Shortfall 
   }
 
   claim if keeps_up(bitmap, printer, scale) { succeeds }
+  claim if fails reason { reason == shortfall(bitmap, printer, scale) }
 
   encode_page(bitmap, printer, scale, :smallest) catch _ {
     encode_page(bitmap, printer, scale, :quickest)
@@ -142,6 +152,7 @@ fn encode_page(bitmap: Bitmap, printer: Printer, scale: Scale, preference: Prefe
   }
 
   claim if keeps_up_as(bitmap, printer, scale, preference) { succeeds }
+  claim if fails reason { reason == shortfall(bitmap, printer, scale) }
 
   // A band covers about as much paper at every resolution.
   band_rows: RowCount = printer.band_rows.ceil_div(scale)
