@@ -1,3 +1,6 @@
+import random
+import ./plain
+
 test "dots are packed from the left, and rows are padded" {
   var bitmap = Bitmap.white(10, 2)
   bitmap.blacken(0, 0)
@@ -50,4 +53,13 @@ test "a thin line doesn't vanish, wherever it is" {
   at = each(0..64)
   expect drawn(64, 64, (x, _) => x == at).reduced(scale).ink() > 0
   expect drawn(64, 64, (_, y) => y == at).reduced(scale).ink() > 0
+}
+
+type Side = Int where 1 <= it <= 80
+
+test "any dots reduce as they do in the plain version" (width: Side, height: Side, seed: Int) {
+  var rng = random.new(seed)
+  darkness = rng.below(9)
+  page = drawn(width, height, (_, _) => rng.below(8) < darkness)
+  for scale in [1, 2, 4, 8] { expect page.reduced(scale) == plain.reduced(page, scale) }
 }

@@ -6,6 +6,7 @@ import server/scenarios { checkpoint, close, send_sigterm, wait, write_bytes }
 import ./band { Band }
 import ./model_printer { Printout }
 import ./page { Kind, Page }
+import ./plain
 import ./printer { Printer }
 
 const costs = "setup_ns=0 read_ns=0 raw_ns=0 runs_ns=0 changes_ns=0"
@@ -188,7 +189,7 @@ fn expect_good_print(printout: Printout, printer: Printer, page: Page) {
   expect printout.lines.last_items(2) == ["start", "done"]
   expect printout.late_bands == 0
   expect printout.peak_memory <= printer.memory
-  expect printout.dots == page.draw().reduced(printout.scale).dots
+  expect printout.dots == plain.reduced(page.draw(), printout.scale).dots
   expect printout.lines[0].starts_with("notice ") == (printout.scale > 1)
 }
 
