@@ -191,6 +191,10 @@ fn expect_good_print(printout: Printout, printer: Printer, page: Page) {
   expect printout.peak_memory <= printer.memory
   expect printout.dots == plain.reduced(page.draw(), printout.scale).dots
   expect printout.lines[0].starts_with("notice ") == (printout.scale > 1)
+
+  // With one band fewer, or any number below that, the model would have been late.
+  header = printout.lines[printout.lines.size - 3]
+  expect model_printer.smallest_lead(printer, header, printout.frames) == printout.lead
 }
 
 test "a page that's larger than the memory prints in time" with scenarios {
@@ -238,7 +242,7 @@ test "printers that call at once each get their own page" with scenarios {
 
 // Generated numbers favor their extremes, where nearly every page is easy or hopeless. These are
 // drawn from around the point where a page only just keeps up.
-test "any printer gets a good print or a refusal" (seed: Int, kind: Kind) with scenarios {
+fn borderline_job(seed: Int, kind: Kind) -> (Page, Printer) {
   var rng = random.new(seed)
   page = Page { kind, width: rng.between(1, 300), height: rng.between(1, 120), seed }
   printer = Printer {
@@ -254,12 +258,47 @@ test "any printer gets a good print or a refusal" (seed: Int, kind: Kind) with s
     changes_ns: rng.below(60_000),
   }
 
+  (page, printer)
+}
+
+// Expects just the notice or the refusal that the plain version gives, and returns it.
+fn expect_right_answer(connection: Str, page: Page, printer: Printer) -> Text? {
+  printout = model_printer.print(connection, printer, printer, page)
+  verdict = plain.verdict(page.draw(), printer)
+  if verdict is some(line) { expect printout.lines[0] == line } else { expect printout.scale == 1 }
+
+  if printout.lines[0].starts_with("refused ") {
+    expect printout.lines.size == 1 and printout.dots.is_empty()
+  } else {
+    expect_good_print(printout, printer, page)
+    if verdict is some(line) { expect line.contains(" scale={printout.scale} ") }
+  }
+
+  verdict
+}
+
+test "any printer gets the best print that keeps up, or a refusal" (seed: Int, kind: Kind)
+    with scenarios {
+  (page, printer) = borderline_job(seed, kind)
+  with_server(() => { _ = expect_right_answer("a", page, printer) })
+}
+
+test "borderline printers get every kind of answer, and each gets the right one" with scenarios {
+  set_time_limit(120s)
+  var answers = Set<Text>()
   with_server(() => {
-    printout = model_printer.print("a", printer, printer, page)
-    if printout.lines[0].starts_with("refused ") {
-      expect printout.lines.size == 1 and printout.dots.is_empty()
-    } else {
-      expect_good_print(printout, printer, page)
+    for seed in 0..300 {
+      (page, printer) = borderline_job(seed, Kind.all[seed % 5])
+      answers.add(expect_right_answer("a", page, printer) else "sheet")
     }
+
+    answers.add(expect_right_answer("a", report, Printer { ..small, setup_ns: 9_000_000 }) else "")
   })
+
+  expect answers.has("sheet")
+  for scale in [2, 4, 8] { expect answers.any(line => line.contains("scale={scale}")) }
+  for reason in ["memory", "decoding", "link"] {
+    expect answers.has("notice reduced scale=2 reason={reason}")
+    expect answers.has("refused reason={reason}")
+  }
 }

@@ -11,6 +11,7 @@ pub const answer_time = 100ms
 
 pub data Printout {
   lines: List<Text> = [],  // all that the server said, apart from frames
+  frames: List<List<u8>> = [],
   scale: Int = 0,
   lead: Int = 0,
   dots: List<u8> = [],
@@ -46,6 +47,37 @@ pub fn print(connection: Str, described: Printer, actual: Printer, page: Page) -
   }
 
   model.printout
+}
+
+// Whether it prints these frames with no band late, if the sheet starts after `lead` of them and
+// each is sent as soon as there's room. `header` is the sheet's line. No server takes part.
+fn could_print(printer: Printer, header: Str, frames: [List<u8>], lead: Int) -> Bool {
+  var model = Model { printer }
+  model.receive("{header}\n")
+  while model.printout.late_bands == 0 {
+    is_moving = model.started_at is not none
+    sent = model.arrivals.size
+    if frames.get(sent) is some(frame)
+        and (is_moving or sent < lead)
+        and model.used_memory + frame.size <= printer.memory {
+      model.receive(frame)
+    } else if not is_moving and model.got == lead and model.freed == 1 {
+      model.receive("start\n")
+    } else if model.next_report() is none {
+      return model.freed == frames.size
+    }
+  }
+
+  false
+}
+
+// The fewest bands after which it could start, if there's any such number.
+pub fn smallest_lead(printer: Printer, header: Str, frames: [List<u8>]) -> Int? {
+  for lead in 1..=frames.size {
+    if could_print(printer, header, frames, lead) { return lead }
+  }
+
+  none
 }
 
 fn exchange(connection: Str, text: Str, patience: Duration) -> List<u8> {
@@ -92,13 +124,18 @@ fn field(line: Str, name: Str) -> Int {
 fn Model.receive_frame(edit self, frame: [u8]) {
   decoded = band.decode(frame) catch _ { panic("a bad frame") }
   if decoded.index != @arrivals.size { panic("a band is out of order") }
+  @printout.frames.push(copy frame)
   @printout.dots.extend(decoded.dots)
   @used_memory += frame.size
   @printout.peak_memory = max(@printout.peak_memory, @used_memory)
 
-  byte_ns = [@printer.raw_ns, @printer.runs_ns, @printer.changes_ns][frame[1]]
-  decode_ns = @printer.setup_ns + frame.size * @printer.read_ns + decoded.dots.size * byte_ns
-  @arrivals.push(Arrival { at: @link_free_at, size: frame.size, decode_ns })
+  cost = decode_ns(@printer, frame, decoded.dots.size)
+  @arrivals.push(Arrival { at: @link_free_at, size: frame.size, decode_ns: cost })
+}
+
+pub fn decode_ns(printer: Printer, frame: [u8], decoded_size: Int) -> Int {
+  byte_ns = [printer.raw_ns, printer.runs_ns, printer.changes_ns][frame[1]]
+  printer.setup_ns + frame.size * printer.read_ns + decoded_size * byte_ns
 }
 
 // Moves the clock on to the next thing that there is to report.
