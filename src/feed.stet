@@ -16,14 +16,14 @@ pub data OutOfTurn {}
 
 // `sent`, `got` and `freed` count bands from the top of the page.
 pub type Feed {
-  loads: List<Load>,
-  room: Size,
-  lead: Size,
-  sent: Size = 0,
-  got: Size = 0,
-  freed: Size = 0,
+  pub readonly loads: List<Load>,
+  pub readonly room: Size,
+  pub readonly lead: Size,
+  pub readonly sent: Size = 0,
+  pub readonly got: Size = 0,
+  pub readonly freed: Size = 0,
   held: Size = 0,
-  is_started: Bool = false,
+  pub readonly is_started: Bool = false,
 }
   claim @freed <= @got <= @sent <= @loads.size and 1 <= @lead <= @loads.size
   claim every load in @loads { load.size <= @room }

@@ -20,7 +20,7 @@ pub type Sheet {
 }
   // No sheet exists that isn't predicted to keep up.
   claim schedule.is_safe(@times, @loads, @pace)
-  claim @loads.size == @frames.size
+  claim @loads.size == @frames.size <= schedule.max_bands
   claim every index, frame in @frames { @loads[index].size == frame.size }
 
 // How long the sheet would take if sending, decoding and printing never overlapped.
