@@ -5,7 +5,7 @@ import tasks
 import server/listener { Connection }
 import server/slots
 import ./bitmap
-import ./feed { Feed }
+import ./feed { Feed, Step }
 import ./page { Page }
 import ./printer { Printer }
 import ./protocol { Violation }
@@ -68,6 +68,23 @@ fn queue_page(edit connection: Connection, page: Page, printer: Printer, page_me
 // The whole page is encoded before any of it is sent, and on another thread, so that this one is
 // always free to feed the sheets that are moving.
 fn print_page(edit connection: Connection, page: Page, printer: Printer) {
+  claim before sheet.prepare(_, planned_for) { planned_for == printer }
+
+  // The sheet that's sent is the one that was prepared. Its notice goes first, and nothing else
+  // does.
+  claim before send_sheet(_, sent) {
+    any sheet.prepare(_, _) returned prepared {
+      prepared.sheet == sent
+        and if prepared.notice is some(reason) {
+          any send(_, bytes, _) returned _ {
+            bytes == "notice reduced scale={sent.scale} reason={reason.name}\n".bytes
+          }
+        } else {
+          send never called
+        }
+    }
+  }
+
   computed = cores.compute(() => Frozen.of(sheet.prepare(page.draw(), printer))) catch shortfall {
     return send(edit connection, "refused reason={shortfall.name}\n")
   }
@@ -88,6 +105,33 @@ fn print_page(edit connection: Connection, page: Page, printer: Printer) {
 }
 
 fn send_sheet(edit connection: Connection, prepared: Sheet) {
+  // After the sheet's line, it sends just what the feed decides, once each and before it asks
+  // again.
+  claim before send(_, bytes, _) {
+    send never called or (last Feed.next returned step and is_sent_for(step, bytes, prepared))
+  }
+
+  claim before Feed.next(feed) {
+    feed.loads == prepared.loads
+      and feed.room == prepared.pace.room
+      and feed.lead == prepared.times.lead
+      and send.calls.size == 1 + feed.sent + (if feed.is_started { 1 } else { 0 })
+  }
+
+  // It only waits for the printer when the feed has nothing to send, and the feed hears each report
+  // that the printer makes, and no other.
+  claim before Connection.read_line(_, _) { last Feed.next returned :listen }
+  claim before protocol.parse_report(line) {
+    last Connection.read_line returned heard and heard == line
+  }
+
+  claim before Feed.hear(_, report) {
+    last protocol.parse_report returned some(parsed) and parsed == report
+  }
+
+  claim before Feed.next(_) { Feed.hear.calls.size == Connection.read_line.calls.size }
+  claim never uses network except [send, Connection.read_line]
+
   size = "width={prepared.width} height={prepared.height} scale={prepared.scale}"
   bands = "band_rows={prepared.band_rows} bands={prepared.frames.size} lead={prepared.times.lead}"
   send(edit connection, "sheet {size} {bands}\n")
@@ -95,6 +139,11 @@ fn send_sheet(edit connection: Connection, prepared: Sheet) {
   max_unread = max_line_size + prepared.frames.size * report_bytes_per_band
   var progress = Feed.new(prepared)
   loop {
+    invariant progress.loads == prepared.loads and progress.room == prepared.pace.room
+    invariant progress.lead == prepared.times.lead
+    invariant send.calls.size == 1 + progress.sent + (if progress.is_started { 1 } else { 0 })
+    invariant Feed.hear.calls.size == Connection.read_line.calls.size
+
     match progress.next() {
       :send(band) => send(edit connection, prepared.frames[band], max_unread)
       :start => {
@@ -112,9 +161,21 @@ fn send_sheet(edit connection: Connection, prepared: Sheet) {
   }
 }
 
+spec fn is_sent_for(step: Step, bytes: [u8], prepared: Sheet) -> Bool {
+  match step {
+    :send(band) => band < prepared.frames.size and bytes == prepared.frames[band]
+    :start => bytes == "start\n".bytes
+    :finish => bytes == "done\n".bytes
+    :listen => false
+  }
+}
+
 // Unlike `Connection.send`, this never holds a band back, and can't deadlock with a printer that's
 // sending reports.
 fn send(edit connection: Connection, bytes: [u8], max_unread: Size = max_line_size) {
+  claim before Connection.send_while_reading(_, written, _) { written == bytes }
+  claim Connection.send_while_reading.calls.size == 1
+
   connection.send_while_reading(bytes, max_unread)
 }
 
