@@ -7,6 +7,8 @@
 // firmware, and the proofs and tests hold `encode` to it.
 must only panic explicitly
 
+part band_stream
+
 import crc
 import ./runs
 

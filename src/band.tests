@@ -36,3 +36,41 @@ test "an intact frame with a wrong header is refused" {
   bytes[at] = u8(byte)
   expect decode(checked(bytes)) fails :malformed
 }
+
+// ## Reading a stream
+
+test "a frame is read once it has all arrived, and what follows is left" {
+  frame = encode(sample, each(Encoding.all))
+  stream = concat([frame, "start\n"])
+  for size in 0..frame.size { expect read_message(stream[..size]) is none }
+  for size in frame.size..=stream.size {
+    expect read_message(stream[..size]) == Message { size: frame.size, content: :band(sample) }
+  }
+}
+
+test "a line is printable, and has 1 to 1024 bytes" {
+  expect read_message("start\ndone\n") == Message { size: 6, content: :line(copy "start".bytes) }
+  expect read_message(each("", "sta", "x".repeat(1024))) is none
+  expect read_message("{"x".repeat(1024)}\n")?.size == 1025
+  for text in ["\n", "a\tb\n", "é\n", "x".repeat(1025)] { expect read_message(text) fails :damaged }
+}
+
+test "any changed byte is noticed in a stream, without waiting for more" {
+  frame = encode(sample, each(Encoding.all))
+  following = each(List<u8>(), copy "start\n".bytes, concat([frame, frame]))
+  for at in 0..frame.size {
+    for change in 1..=255 {
+      var stream = concat([frame, following])
+      stream[at] ^= u8(change)
+      expect read_message(stream) fails :damaged
+    }
+  }
+}
+
+test "a shrunken size is noticed even if the dots happen to match its check" {
+  shrunken = checked([2, 0, 0, 0, 0, 1, 0, 6, 0, 0, 0, 2, 7, 7])
+  var frame = encode(Band { index: 0, rows: 1, row_size: 6, dots: copy shrunken[12..] }, :raw)
+  frame[11] = 2
+  expect frame.starts_with(shrunken)
+  expect read_message(frame) fails :damaged
+}

@@ -96,6 +96,7 @@ fn Model.receive(edit self, bytes: [u8]) {
     @link_free_at = max(@link_free_at, @now + @printer.round_trip_ns)
     size = if rest[0] == 2 { 16 + Int(rest.load_be32(8)) } else { rest.find_or_end('\n') + 1 }
     @link_free_at += (size * 1_000_000_000).ceil_div(@printer.link)
+    expect band.read_message(rest)?.size == size
     if rest[0] == 2 {
       @receive_frame(rest[..size])
     } else {

@@ -86,6 +86,51 @@ pub fn unpack(code: [u8], size: Size) -> List<u8>? {
   if bytes.size == size { bytes } else { none }
 }
 
+// How many of these bytes it takes to stand for `size` bytes or more. It's none if they run out.
+pub fn code_size(bytes: [u8], size: Size) -> Int? {
+  claim result == packets_size(bytes, size)
+
+  var at = 0, left: Int = size
+  while left > 0 {
+    invariant 0 <= at <= bytes.size
+    invariant match packets_size(bytes[at..], left) {
+      some(rest) => packets_size(bytes, size) is some(whole) and whole == at + rest
+      none => packets_size(bytes, size) is none
+    }
+
+    control = Int(try bytes.get(at))
+    left -= if control < 128 { control + 1 } else { control - 126 }
+    at += if control < 128 { control + 2 } else { 2 }
+    if at > bytes.size { return none }
+  }
+
+  at
+}
+
+pub spec fn packets_size(bytes: [u8], size: Int) -> Int? {
+  if size <= 0 { return 0 }
+  if bytes.size == 0 or packet_size(bytes[0]) > bytes.size { return none }
+  covered = if bytes[0] < 128 { Int(bytes[0]) + 1 } else { Int(bytes[0]) - 126 }
+  rest = try packets_size(bytes[packet_size(bytes[0])..], size - covered)
+  packet_size(bytes[0]) + rest
+}
+
+// Whether they're the same for as far as both go.
+pub spec fn begin_alike(one: [u8], other: [u8]) -> Bool {
+  every at in 0..min(one.size, other.size) { one[at] == other[at] }
+}
+
+// A reader that knows how much a code stands for finds its end, whatever follows it.
+pub proof fn code_shows_its_end(bytes: [u8], code: [u8]) {
+  require is_whole(code), begin_alike(bytes, code)
+  claim packets_size(bytes, expansion(code).size)
+    == if bytes.size >= code.size { some(code.size) } else { none }
+
+  if code.size > 0 and bytes.size >= packet_size(code[0]) {
+    code_shows_its_end(bytes[packet_size(code[0])..], code[packet_size(code[0])..])
+  }
+}
+
 // How many copies of the first byte one packet can cover.
 fn run_size(bytes: [u8]) -> Int {
   require bytes.size > 0
