@@ -5,6 +5,7 @@ usage: printer.py HOST:PORT OUT.pbm [name=value ...]
 
 Any field of the `printer` or `page` request can be given. It shares no code with the server.
 """
+import re
 import select
 import socket
 import struct
@@ -18,6 +19,12 @@ PRINTER = dict(link=250_000, round_trip_ns=20_000_000, memory=1_000_000, band_ro
 PAGE = dict(kind="report", width=4960, height=7016, seed=1)
 ENCODINGS = ["raw", "runs", "changes"]
 HEADER = struct.Struct(">BBHHHI")
+PRINTABLE = re.compile(rb"[ -~]*")
+MAX_LINE = 1024
+
+
+class Damaged(Exception):
+    """What arrived isn't what the server sent."""
 
 
 def unpack_runs(code):
@@ -31,6 +38,35 @@ def unpack_runs(code):
             out += code[at + 1:at + 2] * (control - 126)
             at += 2
     return out
+
+
+def line_size(unread):
+    """Returns the size of the first line, or 0 if it hasn't all come. A frame that has lost its
+    marker doesn't pass for one, since its second byte is a control character."""
+    end = PRINTABLE.match(unread).end()
+    if end == len(unread) <= MAX_LINE:
+        return 0
+    if not 0 < end <= MAX_LINE or unread[end] != ord("\n"):
+        raise Damaged("this is neither a line nor a band")
+    return end + 1
+
+
+def frame_size(unread):
+    """Returns the size of the first frame, or 0 if that isn't known yet. The payload has to bear
+    out the size in the header, or a damaged one could leave this waiting for bytes that never come."""
+    if len(unread) < HEADER.size:
+        return 0
+    _, encoding, _, rows, row_size, stated = HEADER.unpack_from(unread)
+    end, left = HEADER.size, rows * row_size
+    if encoding == ENCODINGS.index("raw"):
+        end, left = end + left, 0
+    while left > 0 and end < len(unread):
+        control = unread[end]
+        left -= control + 1 if control < 128 else control - 126
+        end += control + 2 if control < 128 else 2
+    if end > HEADER.size + stated or (left <= 0 and end < HEADER.size + stated):
+        raise Damaged("a band's payload doesn't match its size")
+    return end + 4 if left <= 0 else 0
 
 
 def decode(frame):
@@ -80,7 +116,7 @@ class Job:
     def receive(self, unread):
         """Takes in the first message and returns its size, or 0 if it hasn't all come."""
         is_frame = unread[:1] == b"\x02"
-        size = 16 + int.from_bytes(unread[8:12], "big") if is_frame else unread.find(b"\n") + 1
+        size = frame_size(unread) if is_frame else line_size(unread)
         if not 0 < size <= len(unread):
             return 0
         transfer_ns = size * 10**9 // self.printer["link"]
@@ -101,7 +137,7 @@ class Job:
 
     def receive_frame(self, frame):
         if zlib.crc32(frame[:-4]) != int.from_bytes(frame[-4:], "big"):
-            raise ValueError("a band is damaged")
+            raise Damaged("a band failed its check")
         self.frames.append(frame)
         self.arrived_at.append(self.link_free_at)
         self.memory += len(frame)

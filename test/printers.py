@@ -1,7 +1,9 @@
 #!/usr/bin/env python3
 """Runs the built server against the demo's printer, for what a simulation can't show: real
 sockets and time, a second decoder, the largest pages and many callers."""
+import contextlib
 import os
+import socket
 import subprocess
 import sys
 import time
@@ -10,7 +12,7 @@ from pathlib import Path
 
 sys.dont_write_bytecode = True
 sys.path.insert(0, str(Path(__file__).resolve().parent.parent / "demo"))
-from printer import ENCODINGS, Job
+from printer import ENCODINGS, Damaged, Job
 
 ADDRESS = ("127.0.0.1", int(os.environ["PORT"]))
 
@@ -35,6 +37,33 @@ def every_encoding_gives_the_same_dots():
         assert {frame[1] for frame in job.frames} == {code}
         pages.add(job.dots())
     assert len(pages) == 1 and any(pages.pop())
+
+
+def replay(listener, stream):
+    """Sends the stream to one printer, and then nothing more until it hangs up."""
+    with listener.accept()[0] as connection, contextlib.suppress(OSError):
+        connection.settimeout(10)
+        connection.sendall(stream)
+        while connection.recv(1024):
+            pass
+
+
+def the_printer_notices_any_damaged_byte(pool):
+    with socket.create_server(("127.0.0.1", 0)) as listener:
+        listener.settimeout(10)
+        for name in ENCODINGS:
+            fields = INSTANT | {f"{other}_ns": 10**6 for other in ENCODINGS if other != name}
+            job = printed(**fields, kind="blank", width=32, height=2)
+            lines, [frame] = "".join(f"{line}\n" for line in job.lines[:2]).encode(), job.frames
+            for at, old in enumerate(frame):
+                for new in {old ^ 1, old ^ 2, old ^ 0x80, ord("\n"), ord("s")} - {old}:
+                    served = pool.submit(replay, listener, lines + frame[:at] + bytes([new]) + frame[at + 1:])
+                    try:
+                        outcome = Job(listener.getsockname()).lines
+                    except (Damaged, ConnectionError) as error:
+                        outcome = error
+                    assert isinstance(outcome, Damaged), (name, at, new, outcome)
+                    served.result()
 
 
 def the_readmes_examples(pool):
@@ -66,6 +95,7 @@ try:
     assert server.stdout.readline().startswith(b"listening on ")
     with ThreadPoolExecutor(100) as threads:
         every_encoding_gives_the_same_dots()
+        the_printer_notices_any_damaged_byte(threads)
         the_readmes_examples(threads)
         the_largest_pages_leave_a_moving_sheet_on_time(threads)
         many_printers_each_get_their_own_page(threads)
