@@ -1,4 +1,8 @@
 fn feed_of(sizes: [Int], room: Size, lead: Size) -> Feed {
+  require 1 <= lead <= sizes.size,
+    sizes.all(size => 1 <= size <= room),
+    sizes[1..lead].sum() <= room
+
   Feed { loads: sizes.map(size => Load { size, decode_ns: 0 }), room, lead }
 }
 

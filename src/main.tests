@@ -117,6 +117,33 @@ test "a printer that drags its sheet out is dropped" with scenarios {
   })
 }
 
+test "a printer may be silent for a minute between pages, but no longer" with scenarios {
+  with_server(() => {
+    // This sheet had a limit of several minutes, which ends with it.
+    expect send("a", hello.replace("link=1000", "link=1")) == "ok\n"
+    expect send("a", "page kind=noise width=400 height=2 seed=0\n").starts_with("sheet ")
+    expect send("a", "got 0\nfreed 0\n") == "start\ndone\n"
+    wait(59s)
+    expect send("a", hello) == "ok\n"
+    wait(61s)
+    expect send_last("a", "") == ""
+  })
+}
+
+test "one address gets only half of the server's memory" with scenarios {
+  with_server(() => {
+    // Each of these takes just under a quarter of the mebibyte.
+    for name in ["a", "b", "c"] {
+      expect send(name, hello.replace("band_rows=2", "band_rows=64")) == "ok\n"
+      reply = send(name, "page kind=blank width=8 height=1000 seed=0\n")
+      expect reply.starts_with("sheet ") == (name != "c")
+    }
+
+    close("a")
+    expect send("c", "").starts_with("sheet ")
+  })
+}
+
 test "a page waits for the server's memory, which a printer frees by hanging up" with scenarios {
   with_server(() => {
     // Two of these don't fit in the server's mebibyte.
@@ -153,6 +180,25 @@ test "a shutdown finishes a moving sheet, and starts no other" with scenarios {
     )
 
     expect since.exit_codes() == [0]
+  })
+}
+
+test "a shutdown gives a moving sheet about 30 s" with scenarios {
+  with_server(() => {
+    for name in ["slow", "too slow"] {
+      buffer_blank_page(name)
+      expect send(name, "got 1\n").starts_with("start\n")
+    }
+
+    _ = tasks.all(
+      () => send_sigterm(),
+      () => {
+        wait(25s)
+        expect send_last("slow", "freed 1\ngot 2\nfreed 2\n").starts_with("done\n")
+        wait(6s)
+        expect not send_last("too slow", "").contains("done")
+      },
+    )
   })
 }
 
