@@ -61,7 +61,6 @@ pub proof fn good_frame_is_read(stream: [u8], frame: [u8], band: Band) {
   }
 
   if stream.size >= header_size { payload_shows_its_end(stream, frame, band) }
-  prove if stream.size >= frame.size { stream[..frame.size] == frame }
 }
 
 // A frame with any one byte changed never passes for a band or a line, even if that's its marker or
@@ -73,13 +72,12 @@ pub proof fn damage_in_stream_is_noticed(stream: [u8], frame: [u8], band: Band, 
   claim read_message(stream) fails :damaged
     or (stream.size < frame.size and read_message(stream) is none)
 
+  // A changed size disagrees with the payload. Any other change but the marker's fails the check.
   if 8 <= at < header_size and stream.size >= header_size {
     payload_shows_its_end(stream, frame, band)
-    prove stream.load_be32(8) != frame.load_be32(8)
   }
 
   damage_is_noticed(frame, at, byte)
-  prove if stream.size >= frame.size { stream[..frame.size] == frame.with_item_at(at, byte) }
 }
 
 // That doesn't depend on the size in the header.

@@ -99,8 +99,6 @@ pub fn Bitmap.reduced(self, scale: Scale) -> Bitmap {
 
   var small = Bitmap.white(@width.ceil_div(scale), @height.ceil_div(scale))
   for y in 0..small.height {
-    invariant @is_reduced_up_to(small, scale, 0, y)
-
     rows = min(scale, @height - y * scale)
     for x in 0..small.width {
       invariant @is_reduced_up_to(small, scale, x, y)
@@ -180,8 +178,6 @@ fn Bitmap.count_black(self, left: Int, top: Int, columns: Int, rows: Int) -> Int
   mask = (u8(0xff) <<% (8 - columns)) >> (left % 8)
   var count = 0
   for y in top..top + rows {
-    invariant count == @ink_in(left, top, left + columns, y)
-
     proof mask_counts_ink(self, left, columns, y)
     count += (@dots[y * @row_size() + left / 8] & mask).count_ones()
   }

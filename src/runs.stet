@@ -35,6 +35,7 @@ pub fn pack(bytes: [u8]) -> List<u8> {
 
   var code = List<u8>(), at = 0
   while at < bytes.size {
+    // No packet is more than twice the size of what it stands for.
     invariant 0 <= at <= bytes.size and code.size <= 2 * at
 
     // The packets so far stand for the bytes so far.
@@ -92,7 +93,6 @@ pub fn code_size(bytes: [u8], size: Size) -> Int? {
 
   var at = 0, left: Int = size
   while left > 0 {
-    invariant 0 <= at <= bytes.size
     invariant match packets_size(bytes[at..], left) {
       some(rest) => packets_size(bytes, size) is some(whole) and whole == at + rest
       none => packets_size(bytes, size) is none

@@ -140,10 +140,6 @@ pub proof fn lighter_is_safe(times: Timetable, lighter: [Load], loads: [Load], p
   prove every first in 1..=loads.size {
     every end in first..=loads.size { bytes_of(lighter, first, end) <= bytes_of(loads, first, end) }
   }
-
-  prove every band in 1..loads.size {
-    transfer_ns(lighter[band].size, pace.link) <= transfer_ns(loads[band].size, pace.link)
-  }
 }
 
 // Band 0 isn't counted, since its frame is freed before the start.

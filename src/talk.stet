@@ -139,11 +139,6 @@ fn send_sheet(edit connection: Connection, prepared: Sheet) {
   max_unread = max_line_size + prepared.frames.size * report_bytes_per_band
   var progress = Feed.new(prepared)
   loop {
-    invariant progress.loads == prepared.loads and progress.room == prepared.pace.room
-    invariant progress.lead == prepared.times.lead
-    invariant send.calls.size == 1 + progress.sent + (if progress.is_started { 1 } else { 0 })
-    invariant Feed.hear.calls.size == Connection.read_line.calls.size
-
     match progress.next() {
       :send(band) => send(edit connection, prepared.frames[band], max_unread)
       :start => {

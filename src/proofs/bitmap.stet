@@ -25,8 +25,6 @@ proof fn darkness_of(page: Bitmap, scale: Scale, x: Size, y: Size, columns: Int,
     == (page.ink_in(x * scale, y * scale, x * scale + columns, y * scale + rows) * 64
       > threshold(x, y) * columns * rows)
 
-  unfold page.is_dark(scale, x, y)
-  prove min(x * scale + scale, page.width) == x * scale + columns
   prove min(y * scale + scale, page.height) == y * scale + rows
 }
 
