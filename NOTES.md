@@ -9,6 +9,8 @@
   band in its smallest encoding, and then every band in the one that's quickest to send and decode.
   It doesn't search other mixes, or other band heights, so a page that only such a mix would save
   is reduced.
+- **Should lines be checked too?** SPEC.md only asks for checked bands. So a damaged digit in a
+  `sheet` line or a printer's figures is left to TCP's own checksum.
 - **Who may call?** SPEC.md names no sign-in, so any printer that can reach the port may.
 
 ## Rules that must always hold

@@ -61,9 +61,10 @@ answer is one of these:
   printer's dots. If that's over 1, `notice reduced scale=N reason=R` comes first.
 - `refused reason=R`, after which the printer may ask again.
 
-The reason is `memory` (a band doesn't fit), `decoding` (a band takes longer to decode than to
-print), `link` (a band comes late even if the sheet starts with the memory full) or `busy` (the
-server has no room). Any mistake gets `error …`, and the connection is closed.
+The reason is the first of these that applies: `memory` (a band doesn't fit in any encoding),
+`decoding` (a band after the first takes longer to decode than to print, in each encoding that fits)
+or `link` (a band comes late even if the sheet starts with the memory full). A refusal may also say
+`busy` (the server has no room). Any mistake gets `error …`, and the connection is closed.
 
 **The printer** reports `got N` when band N has arrived and passed its check, and `freed N` when it
 has decoded the band and dropped its frame. Bands count from 0. It decodes band 0 at once, begins
@@ -87,29 +88,58 @@ damaged, it hangs up and asks again. `done` follows the last `freed`.
 - *Changes* XOR each row with the one above, and pack the result as runs. The band's first row is
   left as it is.
 
+**Noticing damage.** The marker and the payload size say where the check is, so the check alone
+isn't enough. As `read_message` in src/band_stream.stet does, a printer also has to treat these as
+damage:
+- A line that's empty or too long, or has a byte that isn't printable ASCII. That's how a frame
+  looks when its marker is damaged.
+- A payload size that isn't what the rows take: rows × bytes in a row if they're raw, or else the
+  packets that unpack to that many. Test this as the payload arrives, since the bytes that a damaged
+  size promises may never come.
+
 ## What's proved
-- **Bands stand alone.** A sheet's frames are its bitmap's bands, all of them and in order. Each
-  decodes exactly from its own bytes, by the reference decoder in src/band.stet. A frame with any
-  one byte changed is refused as damaged.
-- **The start is safe, by the printer's own figures.** Every sheet has a timetable in which each
-  band arrives and is decoded before the paper reaches it. The feed, which decides what to send
-  next, gives the start only after the printer has confirmed the lead and decoded band 0. From then
-  on it releases each band as soon as there's room.
-- **Memory never overflows.** The frames that the feed has released, less those that the printer has
-  reported freed, always fit beside two decoded bands. That holds however slow the printer is.
-- **The start isn't needlessly late.** For a given set of frames, the scheduler finds a safe
-  timetable if there is one, and none has a smaller lead.
-- **A sheet carries a notice exactly when it's reduced,** and has the best resolution at which the
-  server's attempts succeeded.
-- No line from a printer makes the parser panic.
+The numbers are those of the rules in NOTES.md.
+
+1. **No band is late on a printer that keeps to its figures.** Every sheet has a safe timetable. The
+   feed, which decides what to send next, gives the start only after the printer has confirmed the
+   lead and decoded band 0. src/timing.stet runs that feed beside a link and a printer that may act
+   in any order, and at any speed within the figures. Each band is decoded before the paper reaches
+   it, and the two sides never both wait.
+   - That takes the server's own delays to be part of `round_trip_ns`, and the connection to stay
+     open. Nothing measures the figures, so a printer that's slower than it said can spoil its sheet.
+2. **Memory never overflows.** The frames that the feed has released, less those that the printer has
+   reported freed, always fit beside two decoded bands. That holds however slow the printer is.
+3. **Bands stand alone.** A sheet's frames are its bitmap's bands, all of them and in order. The
+   reference reader takes each from the stream however that's split, and decodes it exactly from its
+   own bytes. In a reduced bitmap, each dot is its own square's share of black against a threshold,
+   so a white square stays white and a black one stays black.
+4. **A frame with any one byte changed is noticed** by the reference reader, even if that's the marker
+   or part of the size. It never passes for a band or a line, and is refused by the time its last
+   byte arrives.
+   - Damage to several bytes, and lost or added bytes, aren't covered. Lines have no check.
+5. **A page isn't reduced or refused if it keeps up** with every band in its smallest encoding, or
+   with every band in its quickest, out of those that fit and decode in time. It gets the best
+   resolution at which either does, or a better one. A sheet has a notice exactly when it's reduced,
+   and the reason in a notice or a refusal is the one defined above, for full resolution and for an
+   eighth respectively.
+   - Other mixes of encodings aren't tried. See the open question in NOTES.md.
+6. **The start isn't needlessly late.** For a given set of frames, the scheduler finds a safe
+   timetable if there is one, and none has a smaller lead.
+
+The connection's code sends the notice before the sheet. After the `sheet` line it sends just what
+the feed decides, once each, and gives the feed just the reports that it has read. Preparing a drawn
+page always ends, without a panic, and no line from a printer makes the parser panic.
 
 ## What's only tested
-- That the connection's code sends just what the feed decides, and the notice.
-- That a printer which keeps to its figures is really never late. The tests print on a model of one,
-  with generated figures, and on the pretend printer in real time. The server doesn't measure the
-  figures, so a printer that's slower than it said can spoil its sheet.
-- The choice of encodings, and so that a page which could keep up isn't reduced or refused.
-- How pages are drawn, and how they look when reduced. Drawing keeps its run-time checks, and a
-  failed one would end just that connection, before any of its sheet is sent.
+- That a safe timetable asks no more than a printer needs. A model printer, written from the
+  protocol above, tries each resolution and each lead on generated figures. The server has to give
+  the same resolution, reason and smallest lead.
+- That the built server keeps time on real sockets, with the pretend printer.
+- That requests and reports are parsed into the right values, that the page that's prepared is the
+  one that was asked for, and what the `sheet` and `refused` lines say.
+- How pages are drawn. Drawing keeps its run-time checks, and a failed one would end just that
+  connection, before any of its sheet is sent.
+- That reduced gray keeps its tone, that a thin line doesn't vanish, and how small runs get.
 - That the frames follow the format above, by hand-worked cases and the pretend printer's decoder.
+- That the pretend printer notices a damaged byte.
 - Time limits, the server's memory, shutdown, and many printers at once.
