@@ -117,6 +117,32 @@ test "a printer that drags its sheet out is dropped" with scenarios {
   })
 }
 
+type Outcome = printed | not_started | spoiled
+
+// The printer has room for one frame. It stalls before its first report, and then keeps to its
+// figures in the scene's own time.
+fn print_after_stall(stall: Duration, bands: Int, band_time: Duration) -> Outcome {
+  figures = hello.replace("memory=1000", "memory=58")
+  expect send("a", figures.replace("row_ns=1000000", "row_ns={band_time.micros() * 500}")) == "ok\n"
+  expect send("a", blank_page.replace("height=6", "height={2 * bands}")).contains(" lead=1\n")
+  wait(stall)
+
+  var reply = send("a", "got 0\nfreed 0\n")
+  if not reply.starts_with("start\n") { return :not_started }
+  started_ms = checkpoint().at
+  for band in 1..bands {
+    wait(band_time * (band - 1) - Duration.from_ms(checkpoint().at - started_ms))
+    reply = send("a", "got {band}\nfreed {band}\n")
+  }
+
+  if reply == "done\n" { :printed } else { :spoiled }
+}
+
+test "a sheet isn't started when its time is about to run out" with scenarios {
+  // This sheet prints for 20 s, and its limit is 100 s.
+  with_server(() => { expect print_after_stall(95s, 10, 2s) == :not_started })
+}
+
 test "a printer may be silent for a minute between pages, but no longer" with scenarios {
   with_server(() => {
     // This sheet had a limit of several minutes, which ends with it.
