@@ -143,6 +143,21 @@ test "a sheet isn't started when its time is about to run out" with scenarios {
   with_server(() => { expect print_after_stall(95s, 10, 2s) == :not_started })
 }
 
+test "a sheet that's started is finished, however long it took to buffer" (seed: Int)
+    with scenarios {
+  var rng = random.new(seed)
+  (bands, band_time) = (rng.between(2, 12), rng.between(500, 2000) * 1ms)
+  print_time = band_time * bands
+  stall = rng.below((70s + print_time * 2).ms()) * 1ms
+  with_server(() => {
+    outcome = print_after_stall(stall, bands, band_time)
+    expect outcome != :spoiled
+
+    // A stall is only held against it once there's no time left to print.
+    if stall < 59s + print_time { expect outcome == :printed }
+  })
+}
+
 test "a printer may be silent for a minute between pages, but no longer" with scenarios {
   with_server(() => {
     // This sheet had a limit of several minutes, which ends with it.
