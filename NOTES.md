@@ -30,5 +30,6 @@
 - A page waits up to 30 s for the server's memory, and is then refused as `busy`. One address may
   hold half of that memory, and a page that's larger than its share runs by itself.
 - A printer is dropped if it's silent for 60 s between pages. It's also dropped if its sheet takes
-  60 s more than twice the time for all its sending, round trips, decoding and printing.
+  60 s more than twice the time for all its sending, round trips, decoding and printing. If
+  buffering has left too little of that limit to print in, it's dropped before the start.
 - After SIGTERM no sheet is started, and moving sheets have about 30 s to finish.

@@ -34,6 +34,12 @@ pub fn Sheet.longest_time(self) -> Duration {
   total
 }
 
+// How long it takes from sending the line that starts the paper until the last report is back.
+pub fn Sheet.moving_time(self) -> Duration {
+  starting_ns = schedule.transfer_ns("start\n".size, @pace.link) + @pace.round_trip_ns
+  (starting_ns + @loads.size * @pace.band_ns).ceil_div(1000) * 1us
+}
+
 // How to choose a band's encoding. Small frames make the most of the link and the memory, but a
 // printer with a fast link and a slow processor may only keep up with frames that decode quickly.
 type Preference = smallest | quickest

@@ -72,7 +72,7 @@ fn print_page(edit connection: Connection, page: Page, printer: Printer) {
 
   // The sheet that's sent is the one that was prepared. Its notice goes first, and nothing else
   // does.
-  claim before send_sheet(_, sent) {
+  claim before send_sheet(_, sent, _) {
     any sheet.prepare(_, _) returned prepared {
       prepared.sheet == sent
         and if prepared.notice is some(reason) {
@@ -97,14 +97,15 @@ fn print_page(edit connection: Connection, page: Page, printer: Printer) {
   // A slow printer is rightly silent for long stretches, so the limit is on the sheet as a whole.
   // It also has to keep its place, since hanging up on it would spoil a sheet.
   time_limit = 60s + prepared.sheet.longest_time() * 2
+  start_by = Clock.monotonic() + time_limit - prepared.sheet.moving_time()
   (connection.read_timeout, connection.write_timeout) = (time_limit, time_limit)
   connection.evict_when_full = :never
-  tasks.limit_waits(time_limit, () => send_sheet(edit connection, prepared.sheet))
+  tasks.limit_waits(time_limit, () => send_sheet(edit connection, prepared.sheet, start_by))
   (connection.read_timeout, connection.write_timeout) = (none, none)
   connection.evict_when_full = options.evict_when_full
 }
 
-fn send_sheet(edit connection: Connection, prepared: Sheet) {
+fn send_sheet(edit connection: Connection, prepared: Sheet, start_by: MonotonicTime) {
   // After the sheet's line, it sends just what the feed decides, once each and before it asks
   // again.
   claim before send(_, bytes, _) {
@@ -142,8 +143,9 @@ fn send_sheet(edit connection: Connection, prepared: Sheet) {
     match progress.next() {
       :send(band) => send(edit connection, prepared.frames[band], max_unread)
       :start => {
-        // A server that's shutting down can't promise the rest of the bands.
+        // A server that's about to hang up can't promise the rest of the bands.
         if listener.is_stopping() { fail listener.EndReason.draining }
+        if Clock.monotonic() > start_by { fail listener.EndReason.idle }
         send(edit connection, "start\n")
       }
       :listen => {
