@@ -110,17 +110,18 @@ class Job:
                 if not data:
                     raise ConnectionError("the server hung up")
                 unread += data
-                while size := self.receive(unread):
+                now = time.monotonic_ns()
+                while size := self.receive(unread, now):
                     del unread[:size]
 
-    def receive(self, unread):
+    def receive(self, unread, now):
         """Takes in the first message and returns its size, or 0 if it hasn't all come."""
         is_frame = unread[:1] == b"\x02"
         size = frame_size(unread) if is_frame else line_size(unread)
         if not 0 < size <= len(unread):
             return 0
         transfer_ns = size * 10**9 // self.printer["link"]
-        self.link_free_at = max(self.link_free_at, time.monotonic_ns()) + transfer_ns
+        self.link_free_at = max(self.link_free_at, now) + transfer_ns
         if is_frame:
             self.receive_frame(bytes(unread[:size]))
         else:

@@ -85,6 +85,31 @@ def the_largest_pages_leave_a_moving_sheet_on_time(pool):
     assert moving.result().sheet["scale"] == 1 and moving.result().late == 0
 
 
+class FloodedJob(Job):
+    """Just before its sheet starts, other callers send requests that take seconds to answer."""
+
+    def __init__(self, callers, **fields):
+        self.callers = callers
+        super().__init__(ADDRESS, **fields)
+
+    def say(self, line):
+        if line == "got 0":
+            request = " ".join(["printer"] + [f"{name}={value}" for name, value in self.printer.items()])
+            for caller in self.callers:
+                caller.send(f"{request}\n".encode() * 10_000, socket.MSG_DONTWAIT)
+        super().say(line)
+
+
+def a_flood_of_requests_leaves_a_moving_sheet_on_time():
+    with contextlib.ExitStack() as stack:
+        callers = [stack.enter_context(socket.create_connection(ADDRESS)) for _ in range(300)]
+        # A band prints in 0.4 ms, and the printer allows the server a second for its delays.
+        job = FloodedJob(callers, kind="blank", band_rows=1, row_ns=400_000, setup_ns=0, link=10**7,
+                         round_trip_ns=10**9)
+    assert job.lines[-2:] == ["start", "done"] and job.sheet["scale"] == 1, job.lines
+    assert job.late == 0, f"{job.late} of {len(job.frames)} bands were late"
+
+
 def many_printers_each_get_their_own_page(pool):
     pages = list(pool.map(lambda n: printed(**INSTANT, width=620, height=877, seed=n % 50).dots(), range(100)))
     assert pages[:50] == pages[50:] and len(set(pages)) == 50
@@ -99,6 +124,7 @@ try:
         the_readmes_examples(threads)
         the_largest_pages_leave_a_moving_sheet_on_time(threads)
         many_printers_each_get_their_own_page(threads)
+        a_flood_of_requests_leaves_a_moving_sheet_on_time()
     server.terminate()
     assert server.wait(10) == 0
 finally:
