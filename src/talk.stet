@@ -16,6 +16,9 @@ const max_line_size = 1024
 // Reports pile up while the server writes. This is room for both of one band's.
 const report_bytes_per_band = 32
 
+// Frames are gathered into writes of about this size.
+const full_write_size = 64 << 10
+
 // How long a page waits for other pages to free the server's memory.
 const queue_timeout = 30s
 
@@ -119,6 +122,14 @@ fn send_sheet(edit connection: Connection, prepared: Sheet, start_by: MonotonicT
       and send.calls.size == 1 + feed.sent + (if feed.is_started { 1 } else { 0 })
   }
 
+  // A busy server gives each connection a small share of its time, and a write for every band
+  // would use that up. So it only writes less than a full one when it has nothing more to add.
+  claim before Connection.send_while_reading(writer, bytes, _) {
+    bytes.size >= full_write_size
+      or last Feed.next returned :finish
+      or (last Feed.next returned :listen and not has_line(writer))
+  }
+
   // It only waits for the printer when the feed has nothing to send, and the feed hears each report
   // that the printer makes, and no other.
   claim before Connection.read_line(_, _) { last Feed.next returned :listen }
@@ -157,6 +168,9 @@ fn send_sheet(edit connection: Connection, prepared: Sheet, start_by: MonotonicT
     }
   }
 }
+
+// Whether a line can be read without waiting for the printer.
+fn has_line(connection: Connection) -> Bool { connection.buffered().has('\n') }
 
 spec fn is_sent_for(step: Step, bytes: [u8], prepared: Sheet) -> Bool {
   match step {
