@@ -6,6 +6,7 @@ import server/listener { Connection }
 import server/slots
 import ./bitmap
 import ./feed { Feed, Step }
+import ./outbox { Outbox }
 import ./page { Page }
 import ./printer { Printer }
 import ./protocol { Violation }
@@ -15,9 +16,6 @@ const max_line_size = 1024
 
 // Reports pile up while the server writes. This is room for both of one band's.
 const report_bytes_per_band = 32
-
-// Frames are gathered into writes of about this size.
-const full_write_size = 64 << 10
 
 // How long a page waits for other pages to free the server's memory.
 const queue_timeout = 30s
@@ -79,7 +77,7 @@ fn print_page(edit connection: Connection, page: Page, printer: Printer) {
     any sheet.prepare(_, _) returned prepared {
       prepared.sheet == sent
         and if prepared.notice is some(reason) {
-          any send(_, bytes, _) returned _ {
+          any send(_, bytes) returned _ {
             bytes == "notice reduced scale={sent.scale} reason={reason.name}\n".bytes
           }
         } else {
@@ -110,25 +108,30 @@ fn print_page(edit connection: Connection, page: Page, printer: Printer) {
 
 fn send_sheet(edit connection: Connection, prepared: Sheet, start_by: MonotonicTime) {
   // After the sheet's line, it sends just what the feed decides, once each and before it asks
-  // again.
-  claim before send(_, bytes, _) {
-    send never called or (last Feed.next returned step and is_sent_for(step, bytes, prepared))
+  // again. It all goes through one outbox.
+  claim Outbox.new.calls.size <= 1
+  claim before Outbox.add(_, bytes) {
+    Outbox.add never called or (last Feed.next returned step and is_sent_for(step, bytes, prepared))
   }
 
   claim before Feed.next(feed) {
     feed.loads == prepared.loads
       and feed.room == prepared.pace.room
       and feed.lead == prepared.times.lead
-      and send.calls.size == 1 + feed.sent + (if feed.is_started { 1 } else { 0 })
+      and Outbox.add.calls.size == 1 + feed.sent + (if feed.is_started { 1 } else { 0 })
   }
 
   // A busy server gives each connection a small share of its time, and a write for every band
   // would use that up. So it only writes less than a full one when it has nothing more to add.
   claim before Connection.send_while_reading(writer, bytes, _) {
-    bytes.size >= full_write_size
+    bytes.size >= outbox.full_size
       or last Feed.next returned :finish
       or (last Feed.next returned :listen and not has_line(writer))
   }
+
+  // Nothing is left in the outbox while it waits for the printer, or at the end.
+  claim before Connection.read_line(reader, _) { has_line(reader) or is_flushed() }
+  claim if succeeds { is_flushed() }
 
   // It only waits for the printer when the feed has nothing to send, and the feed hears each report
   // that the printer makes, and no other.
@@ -142,31 +145,42 @@ fn send_sheet(edit connection: Connection, prepared: Sheet, start_by: MonotonicT
   }
 
   claim before Feed.next(_) { Feed.hear.calls.size == Connection.read_line.calls.size }
-  claim never uses network except [send, Connection.read_line]
+  claim never uses network except [Outbox.flush, Connection.read_line]
 
   size = "width={prepared.width} height={prepared.height} scale={prepared.scale}"
   bands = "band_rows={prepared.band_rows} bands={prepared.frames.size} lead={prepared.times.lead}"
-  send(edit connection, "sheet {size} {bands}\n")
+  var output = Outbox.new(max_line_size + prepared.frames.size * report_bytes_per_band)
+  output.add("sheet {size} {bands}\n")
 
-  max_unread = max_line_size + prepared.frames.size * report_bytes_per_band
   var progress = Feed.new(prepared)
   loop {
     match progress.next() {
-      :send(band) => send(edit connection, prepared.frames[band], max_unread)
+      :send(band) => {
+        output.add(prepared.frames[band])
+        if output.is_full() { output.flush(edit connection) }
+      }
       :start => {
         // A server that's about to hang up can't promise the rest of the bands.
         if listener.is_stopping() { fail listener.EndReason.draining }
         if Clock.monotonic() > start_by { fail listener.EndReason.idle }
-        send(edit connection, "start\n")
+        output.add("start\n")
       }
       :listen => {
+        if not has_line(connection) { output.flush(edit connection) }
         line = connection.read_line(max_line_size)
         report = protocol.parse_report(line) else fail Violation.bad_report
         progress.hear(report) catch _ { fail Violation.bad_report }
       }
-      :finish => return send(edit connection, "done\n")
+      :finish => {
+        output.add("done\n")
+        return output.flush(edit connection)
+      }
     }
   }
+}
+
+spec fn is_flushed() -> Bool {
+  after Outbox.add(_, _) returned _ { Outbox.flush returned _ }
 }
 
 // Whether a line can be read without waiting for the printer.
@@ -181,13 +195,12 @@ spec fn is_sent_for(step: Step, bytes: [u8], prepared: Sheet) -> Bool {
   }
 }
 
-// Unlike `Connection.send`, this never holds a band back, and can't deadlock with a printer that's
-// sending reports.
-fn send(edit connection: Connection, bytes: [u8], max_unread: Size = max_line_size) {
+// Unlike `Connection.send`, this never holds a line back, so the outbox's writes can't overtake it.
+fn send(edit connection: Connection, bytes: [u8]) {
   claim before Connection.send_while_reading(_, written, _) { written == bytes }
   claim Connection.send_while_reading.calls.size == 1
 
-  connection.send_while_reading(bytes, max_unread)
+  connection.send_while_reading(bytes, max_line_size)
 }
 
 // The listener calls this whenever a connection ends, unless handle_connection returned normally.
