@@ -107,6 +107,17 @@ test "a printer on a slow link may be silent for as long as its bands take" with
   })
 }
 
+test "a printer on a slow link may be silent for as long as its lines take" with scenarios {
+  with_server(() => {
+    expect send("a", hello.replace("link=1000", "link=1").replace("memory=1000", "memory=21"))
+      == "ok\n"
+    reply = exchange("a", "page kind=blank width=16 height=1 seed=0\n")
+    expect reply.starts_with("notice ")
+    wait(reply.size * 1s)
+    expect send("a", "got 0\nfreed 0\n") == "start\ndone\n"
+  })
+}
+
 test "a printer that drags its sheet out is dropped" with scenarios {
   with_server(() => {
     buffer_blank_page("a")
