@@ -118,6 +118,21 @@ test "a printer on a slow link may be silent for as long as its lines take" with
   })
 }
 
+test "a printer isn't dropped for taking the time that its figures allow" (seed: Int, kind: Kind)
+    with scenarios {
+  var rng = random.new(seed)
+  (link, memory, width) = (rng.between(1, 3), rng.between(21, 40), rng.between(1, 64))
+  (round_trip, setup) = (rng.below(3), rng.below(3))
+  figures = "printer link={link} round_trip_ns={round_trip}000000000 memory={memory} band_rows=2 "
+    + "row_ns=1000000 {costs.replace("setup_ns=0", "setup_ns={setup}000000000")}\n"
+  with_server(() => {
+    expect send("a", figures) == "ok\n"
+    reply = exchange("a", "page kind={kind.name} width={width} height=2 seed={seed}\n")
+    wait(reply.size * 1s / link + (round_trip + setup) * 1s)
+    expect send("a", "got 0\nfreed 0\n") == "start\ndone\n"
+  })
+}
+
 test "a printer that drags its sheet out is dropped" with scenarios {
   with_server(() => {
     buffer_blank_page("a")
