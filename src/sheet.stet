@@ -23,9 +23,12 @@ pub type Sheet {
   claim @loads.size == @frames.size <= schedule.max_bands
   claim every index, frame in @frames { @loads[index].size == frame.size }
 
+// The most that a sheet's lines come to, from its notice to `done`.
+const lines_size = 128
+
 // How long the sheet would take if sending, decoding and printing never overlapped.
 pub fn Sheet.longest_time(self) -> Duration {
-  var total = 0s
+  var total = schedule.transfer_ns(lines_size, @pace.link).ceil_div(1000) * 1us
   for load in @loads {
     working_ns = schedule.transfer_ns(load.size, @pace.link) + load.decode_ns
     total += (working_ns + @pace.round_trip_ns + @pace.band_ns).ceil_div(1000) * 1us
