@@ -69,7 +69,8 @@ or `link` (a band comes late even if the sheet starts with the memory full). A r
 **The printer** reports `got N` when band N has arrived and passed its check, and `freed N` when it
 has decoded the band and dropped its frame. Bands count from 0. It decodes band 0 at once, begins
 to print it at `start`, and decodes each other band while the one before is printing. If a frame is
-damaged, it hangs up and asks again. `done` follows the last `freed`.
+damaged, it hangs up and asks again. `done` follows the last `freed`. A printer that stalls for over a
+minute before the start may be dropped.
 
 **A frame** has these fields, which are big-endian:
 
@@ -105,8 +106,10 @@ The numbers are those of the rules in NOTES.md.
    lead and decoded band 0. src/timing.stet runs that feed beside a link and a printer that may act
    in any order, and at any speed within the figures. Each band is decoded before the paper reaches
    it, and the two sides never both wait.
-   - That takes the server's own delays to be part of `round_trip_ns`, and the connection to stay
-     open. Nothing measures the figures, so a printer that's slower than it said can spoil its sheet.
+   - That assumes that the server keeps up. Its delay in answering a report counts as part of
+     `round_trip_ns`, but no figure covers a pause between two of its writes.
+   - It also assumes that the connection stays open. Nothing measures the figures, so a printer
+     that's slower than it said can spoil its sheet.
 2. **Memory never overflows.** The frames that the feed has released, less those that the printer has
    reported freed, always fit beside two decoded bands. That holds however slow the printer is.
 3. **Bands stand alone.** A sheet's frames are its bitmap's bands, all of them and in order. The
@@ -127,19 +130,23 @@ The numbers are those of the rules in NOTES.md.
    timetable if there is one, and none has a smaller lead.
 
 The connection's code sends the notice before the sheet. After the `sheet` line it sends just what
-the feed decides, once each, and gives the feed just the reports that it has read. Preparing a drawn
+the feed decides, once each, and gives the feed just the reports that it has read. It gathers small
+frames into few writes, but holds nothing back while it waits for the printer. Preparing a drawn
 page always ends, without a panic, and no line from a printer makes the parser panic.
 
 ## What's only tested
 - That a safe timetable asks no more than a printer needs. A model printer, written from the
   protocol above, tries each resolution and each lead on generated figures. The server has to give
   the same resolution, reason and smallest lead.
-- That the built server keeps time on real sockets, with the pretend printer.
+- That the built server keeps time on real sockets, with the pretend printer, even while 300 other
+  callers flood it with requests.
+- That the server's time limit never cuts off a started sheet on a printer that keeps to its figures.
 - That requests and reports are parsed into the right values, that the page that's prepared is the
   one that was asked for, and what the `sheet` and `refused` lines say.
 - How pages are drawn. Drawing keeps its run-time checks, and a failed one would end just that
   connection, before any of its sheet is sent.
-- That reduced gray keeps its tone, that a thin line doesn't vanish, and how small runs get.
+- That reduced gray keeps its tone, that a thin line across or down doesn't vanish, and how small
+  runs get.
 - That the frames follow the format above, by hand-worked cases and the pretend printer's decoder.
 - That the pretend printer notices a damaged byte.
 - Time limits, the server's memory, shutdown, and many printers at once.

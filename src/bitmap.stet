@@ -85,7 +85,7 @@ pub fn Bitmap.band(self, band_rows: RowCount, index: Int) -> Band {
 pub type Scale = Int where it is 1 | 2 | 4 | 8
 
 // Each square of `scale` by `scale` dots becomes one. A square that's partly black is dithered, so
-// that gray keeps its tone and a thin line turns dotted instead of vanishing.
+// that gray keeps its tone and a thin line across or down turns dotted instead of vanishing.
 pub fn Bitmap.reduced(self, scale: Scale) -> Bitmap {
   claim result.width == @width.ceil_div(scale) and result.height == @height.ceil_div(scale)
 

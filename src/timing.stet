@@ -4,7 +4,7 @@
 //
 // Times are in nanoseconds from when `start` reaches the printer. The clock stands at 0 until then,
 // so buffering may take any time. The round trip is all counted on the way to the server, and
-// includes the server's own work.
+// includes the server's work on a report. Its other work is taken to need no time.
 must only panic explicitly
 
 import ./feed { Feed }
