@@ -1,52 +1,50 @@
 # Notes
 
 ## Open questions
-- **Who may call, and for how long?** SPEC.md names no sign-in, so any printer that can reach the
-  port may. A sheet's time limit comes from the printer's own figures. So two addresses that claim
-  to be very slow can hold all of the server's memory for days with ten requests, and other pages
-  are refused as `busy`. A sign-in would stop that, and so would a cap on a sheet's time, which
-  would refuse very slow printers.
-- **Should the plan allow for a busy server?** `round_trip_ns` covers its delay in answering a
-  report, but nothing covers a pause between two writes, and no sheet is refused for lack of
-  processor time. A margin would make starts later, and reduce a few more pages.
-- **Should a shutdown wait for every moving sheet?** It spoils one that needs over about 30 s more.
-  Waiting would let any caller put a shutdown off for as long as it liked.
-- **What if even a reduced page can't keep up?** SPEC.md doesn't say. The server tries a half, a
-  quarter and an eighth of the resolution, and then refuses the page, since less is unreadable.
-- **Where do the bitmaps come from?** SPEC.md calls them made up, so the server draws them from a
-  kind, a size and a seed. Nothing is uploaded or saved.
-- **How hard should the server try before it reduces a page?** At each resolution it tries every
-  band in its smallest encoding, and then every band in the one that's quickest to send and decode.
-  It doesn't search other mixes, or other band heights, so a page that only such a mix would save
-  is reduced. That was about 1 in 1,000 of the A4 pages that a trial reduced for the link. One is the
-  pretend printer's page with `link=1314753 memory=165135 read_ns=80 raw_ns=0 runs_ns=261
-  changes_ns=510`. Trying more mixes would save some, and take longer for every reduced page.
-- **Does a short page need two whole bands of memory?** The server assumes that both buffers have
-  `band_rows` rows, even for a page with fewer rows than that, and reduces it if they don't fit.
-- **Should lines be checked too?** SPEC.md only asks for checked bands. So a damaged digit in a
-  `sheet` line or a printer's figures is left to TCP's own checksum. One that gets past it can
-  print a page at the wrong scale, unnoticed.
+None.
 
 ## Rules that must always hold
+These hold for mixed sheets too, whose bands have two scales.
+
 1. My sheet starts only when every later band is predicted to arrive and decode in time.
 2. I'm never sent more than my memory holds, even if I run slower than I said.
-3. Each band decodes to exactly its rows of the page, without any other band.
-4. A band that was damaged on the way is noticed, and not printed.
+3. Each band decodes to exactly its strip of the page at its scale, without any other band.
+4. A band that was damaged on the way is noticed, and not printed, at its own scale or any other.
 5. My page loses resolution only if it can't keep up in the encodings that are tried, and then I'm
    told.
 6. My sheet doesn't wait for more bands than it needs, in the encodings that were chosen.
+7. Saying `mixed=1` never makes any part of my page coarser, and never gets it refused.
+8. With `mixed=1`, a page that would be reduced and has both light and heavy bands gets the best
+   pair of scales that keeps up, if there is one. Any other page is answered as with `mixed=0`.
 
 ## Other rules
 - An encoding that doesn't fit the printer, or takes longer to decode than a band takes to print,
   is used only if the band has no better one.
+- At each resolution, or pair of them, the server tries every band in its smallest encoding, and
+  then every band in the one that's quickest to send and decode. It tries no other mix of encodings
+  and no other band height, so a page that only those would save is reduced.
+- A page that can't keep up at an eighth of the resolution is refused.
+- Memory is set aside for two decoded bands of the sheet's `band_rows`, even for a page with fewer
+  rows than that, and the page is reduced if they don't fit.
 - A reduced band has the printer's `band_rows` divided by the scale, rounded up.
 - A reduced page is dithered, so gray keeps its tone and a thin line across or down turns dotted. A
   slanted or very short one may vanish.
 - A notice gives the reason why full resolution failed. A refusal gives the reason for an eighth.
+- Whether a band is heavy doesn't depend on which encodings the printer could use. A packed payload
+  has at least 2 bytes, so a band of under 8 bytes is heavy even if it's blank.
 - A page waits up to 30 s for the server's memory, and is then refused as `busy`. One address may
   hold half of that memory, and a page that's larger than its share runs by itself. A page is still
-  prepared, and counts toward that share, if its printer hangs up while it waits.
+  prepared, and counts toward that share, if its printer hangs up while it waits. It counts for the
+  same with `mixed=1`.
 - A printer is dropped if it's silent for 60 s between pages. It's also dropped if its sheet takes
   60 s more than twice the time for all its sending, round trips, decoding and printing. If
   buffering has left too little of that limit to print in, it's dropped before the start.
-- After SIGTERM no sheet is started, and moving sheets have about 30 s to finish.
+- After SIGTERM no sheet is started, and moving sheets have about 30 s to finish. One that needs
+  longer is spoiled.
+- The server is for a trusted network. There's no sign-in and no cap on a sheet's time, so callers
+  that claim to be very slow can hold all of its memory for days, while other pages are `busy`.
+- The plan has no margin for a busy server. `round_trip_ns` covers its delay in answering a report,
+  but nothing covers a pause between two writes, and no sheet is refused for lack of processor time.
+- Pages are drawn from a kind, a size and a seed. Nothing is uploaded or saved.
+- Lines have no check but TCP's own. A damaged digit in a `sheet` line that gets past it can print a
+  page at the wrong scale, unnoticed.

@@ -125,7 +125,7 @@ The numbers are those of the rules in NOTES.md.
    resolution at which either does, or a better one. A sheet has a notice exactly when it's reduced,
    and the reason in a notice or a refusal is the one defined above, for full resolution and for an
    eighth respectively.
-   - Other mixes of encodings aren't tried. See the open question in NOTES.md.
+   - Other mixes of encodings aren't tried.
 6. **The start isn't needlessly late.** For a given set of frames, the scheduler finds a safe
    timetable if there is one, and none has a smaller lead.
 
