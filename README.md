@@ -77,12 +77,15 @@ minute before the start may be dropped.
 | Bytes | Field |
 |-|-|
 | 1 | 2, which no line begins with |
-| 1 | encoding: 0 raw, 1 runs, 2 changes |
+| 1 | form: 4 × (zoom − 1) + encoding, which is 0 for raw, 1 for runs or 2 for changes |
 | 2, 2, 2 | band number, rows, bytes in a row |
 | 4 | payload size |
 | … | payload |
 | 4 | CRC-32 (as in zlib) of all of the above |
 
+- The *zoom* is 1, 2, 4 or 8, and the band's scale is that times the `sheet` line's. So the form
+  begins at 0, 4, 12 or 28, and is never printable or a newline. The rows and the bytes in a row are
+  the band's own.
 - *Raw* rows are padded to whole bytes. A set bit is black, and the highest bit is leftmost.
 - *Runs* pack those bytes. A control byte `c` under 128 is followed by `c + 1` bytes to copy. Any
   other is followed by one byte to repeat `c - 126` times.

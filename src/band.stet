@@ -1,6 +1,6 @@
 // A band of a page, and the frame that carries it. A frame holds all that's needed to decode it:
 //
-//     marker (1), encoding (1), index (2), rows (2), bytes in a row (2), payload size (4),
+//     marker (1), form (1), index (2), rows (2), bytes in a row (2), payload size (4),
 //     payload, CRC-32 of all that comes before it (4)
 //
 // Numbers are big-endian. The server only encodes. `decode` is the reference for a printer's
@@ -21,8 +21,11 @@ pub const check_size = 4
 pub type RowSize = Int where 1 <= it <= 2048
 pub type RowCount = Int where 1 <= it <= 1024
 
+// A band's scale divided by its sheet's. It's 1 for all but the heavy bands of a mixed sheet.
+pub type Zoom = Int where it is 1 | 2 | 4 | 8
+
 // The dots are packed row by row.
-pub data Band { index: u16, rows: RowCount, row_size: RowSize, dots: List<u8> }
+pub data Band { index: u16, rows: RowCount, row_size: RowSize, dots: List<u8>, zoom: Zoom = 1 }
   where dots.size == rows * row_size
 
 pub table Encoding | code: u8 {
@@ -35,11 +38,11 @@ pub type FrameError = damaged | malformed
 
 pub fn encode(band: Band, encoding: Encoding) -> List<u8> {
   // Every band decodes exactly from its own frame, in each encoding.
-  claim carries(result, band) and result[1] == encoding.code
+  claim carries(result, band) and result[1] % 4 == encoding.code
   claim header_size + check_size <= result.size <= header_size + check_size + 2 * band.dots.size
 
   payload = payload_of(band, encoding)
-  var frame: List<u8> = [marker, encoding.code]
+  var frame: List<u8> = [marker, form_of(encoding, band.zoom)]
   frame.reserve(header_size + payload.size + check_size)
   frame.put_be16(band.index)
   frame.put_be16(u16(band.rows))
@@ -64,11 +67,12 @@ pub fn decode(frame: [u8]) -> Band fails FrameError {
 
   payload = frame[header_size..frame.size - check_size]
   if frame[0] != marker or frame.load_be32(8) != payload.size { fail FrameError.malformed }
-  encoding = encoding_of(frame[1]) else fail FrameError.malformed
+  encoding = encoding_of(frame[1] % 4) else fail FrameError.malformed
+  zoom = Zoom.of(frame[1] / 4 + 1) else fail FrameError.malformed
   rows = RowCount.of(frame.load_be16(4)) else fail FrameError.malformed
   row_size = RowSize.of(frame.load_be16(6)) else fail FrameError.malformed
   dots = dots_of(payload, encoding, row_size, rows * row_size) else fail FrameError.malformed
-  Band { index: frame.load_be16(2), rows, row_size, dots }
+  Band { index: frame.load_be16(2), rows, row_size, dots, zoom }
 }
 
 fn is_intact(frame: [u8]) -> Bool {
@@ -90,6 +94,10 @@ pub proof fn damage_is_noticed(frame: [u8], at: Int, byte: u8) {
     crc.crc32_shows_change(0, frame[..frame.size - check_size], at, byte)
   }
 }
+
+// The form is always a control character, and never a newline. Otherwise a frame whose marker was
+// damaged could pass for a line.
+fn form_of(encoding: Encoding, zoom: Zoom) -> u8 { u8(4 * (zoom - 1) + encoding.code) }
 
 table encoding_of(code: u8) -> Encoding? {
   0    => :raw

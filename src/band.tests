@@ -12,9 +12,21 @@ test "the format, worked by hand" {
     == checked([2, 2, 1, 2, 0, 3, 0, 2, 0, 0, 0, 7, 1, 9, 9, 129, 0, 0, 1])
 }
 
-test "a band decodes exactly, in each encoding" (band_rows: List<[u8; 3]>, encoding: Encoding) {
+test "the zoom goes in the second byte, and changes nothing else but the check" {
+  (zoom, form) = each((2, 4), (4, 12), (8, 28))
+  encoding = each(Encoding.all)
+  plain = encode(sample, encoding)
+  expect encode(Band { ..sample, zoom }, encoding)
+    == checked(concat([[2, u8(form) + encoding.code], plain[2..plain.size - check_size]]))
+}
+
+test "a band decodes exactly, in each encoding" (
+  band_rows: List<[u8; 3]>,
+  encoding: Encoding,
+  zoom: Zoom,
+) {
   rows = RowCount.of(band_rows.size) else return
-  band = Band { index: 7, rows, row_size: 3, dots: band_rows.flat_map(row => copy row[..]) }
+  band = Band { index: 7, rows, row_size: 3, dots: band_rows.flat_map(row => copy row[..]), zoom }
   expect decode(encode(band, encoding)) == band
 }
 
@@ -31,7 +43,7 @@ test "a frame that's cut short is refused" {
 
 test "an intact frame with a wrong header is refused" {
   frame = encode(sample, each(Encoding.all))
-  (at, byte) = each((0, 3), (1, 3), (5, 0), (5, 4), (6, 9), (7, 0), (11, 5))
+  (at, byte) = each((0, 3), (1, 3), (1, 8), (1, 32), (5, 0), (5, 4), (6, 9), (7, 0), (11, 5))
   var bytes = copy frame[..frame.size - check_size]
   bytes[at] = u8(byte)
   expect decode(checked(bytes)) fails :malformed
@@ -40,11 +52,12 @@ test "an intact frame with a wrong header is refused" {
 // ## Reading a stream
 
 test "a frame is read once it has all arrived, and what follows is left" {
-  frame = encode(sample, each(Encoding.all))
+  band = Band { ..sample, zoom: each(1, 2, 4, 8) }
+  frame = encode(band, each(Encoding.all))
   stream = concat([frame, "start\n"])
   for size in 0..frame.size { expect read_message(stream[..size]) is none }
   for size in frame.size..=stream.size {
-    expect read_message(stream[..size]) == Message { size: frame.size, content: :band(sample) }
+    expect read_message(stream[..size]) == Message { size: frame.size, content: :band(band) }
   }
 }
 
@@ -56,7 +69,7 @@ test "a line is printable, and has 1 to 1024 bytes" {
 }
 
 test "any changed byte is noticed in a stream, without waiting for more" {
-  frame = encode(sample, each(Encoding.all))
+  frame = encode(Band { ..sample, zoom: each(1, 2, 4, 8) }, each(Encoding.all))
   following = each(List<u8>(), copy "start\n".bytes, concat([frame, frame]))
   for at in 0..frame.size {
     for change in 1..=255 {

@@ -45,7 +45,7 @@ fn payload_size_in(stream: [u8]) -> Int? {
   require stream.size >= header_size
 
   dots_size = Int(stream.load_be16(4)) * Int(stream.load_be16(6))
-  is_raw = stream[1] == Encoding.raw.code
+  is_raw = stream[1] % 4 == Encoding.raw.code
   if is_raw { dots_size } else { runs.code_size(stream[header_size..], dots_size) }
 }
 
@@ -90,7 +90,7 @@ proof fn payload_shows_its_end(stream: [u8], frame: [u8], band: Band) {
     stream.size < frame.size - check_size
   }
 
-  if frame[1] != 0 {
+  if frame[1] % 4 != 0 {
     runs.code_shows_its_end(stream[header_size..], frame[header_size..frame.size - check_size])
   }
 }

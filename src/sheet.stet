@@ -141,7 +141,7 @@ spec fn suits(sheet: Sheet, printer: Printer) -> Bool {
 
 // What a frame costs to decode, going by the encoding in its header.
 spec fn decode_ns(frame: [u8], decoded_size: Int, printer: Printer) -> Int {
-  byte_ns = match frame.get(1) {
+  byte_ns = match frame.get(1).map(form => form % 4) {
     some(0) => printer.raw_ns
     some(1) => printer.runs_ns
     else => printer.changes_ns
