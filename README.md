@@ -27,8 +27,8 @@ demo/printer.py is a pretend printer, which prints an A4 page in real time and s
 Add `memory=300000`, and the page comes after `notice reduced scale=2 reason=link`.
 
 ## The protocol
-Everything but a band is a line of at most 1024 bytes. A request's fields are all required, and may
-come in any order.
+Everything but a band is a line of at most 1024 bytes. A request's fields may come in any order, and
+all but `mixed` are required.
 
     printer link=6000 round_trip_ns=0 memory=1000 …    →
                                                        ←  ok
@@ -53,6 +53,7 @@ come in any order.
 | `setup_ns` | decoding cost for each band | 0 to 10^10 |
 | `read_ns` | decoding cost for each byte of a frame | 0 to 10^10 |
 | `raw_ns`, `runs_ns`, `changes_ns` | decoding cost for each decoded byte, by encoding | 0 to 10^10 |
+| `mixed` | 1 to take mixed sheets, which needs `band_rows` to be a multiple of 8. Left out, it's 0, whatever an earlier line said | 0 or 1 |
 
 **`page`** has a `kind` (`blank`, `text`, `photo`, `report` or `noise`), a `width` up to 16384, a
 `height` up to 20480 and a `seed`. Send it only once the previous sheet has finished printing. The

@@ -38,6 +38,20 @@ test "a printer describes itself, and a bad line closes the connection" with sce
   })
 }
 
+test "a mistake about mixed closes the connection" with scenarios {
+  asking = hello.replace("band_rows=2", "FIELDS")
+  with_server(() => {
+    expect send_last("a", asking.replace("FIELDS", "band_rows=60 mixed=1"))
+      == "error band_rows must be a multiple of 8 with mixed=1\n"
+    expect send_last("b", asking.replace("FIELDS", "band_rows=64 mixed=2"))
+      == "error mixed is missing or out of range\n"
+    expect send_last("c", asking.replace("FIELDS", "band_rows=64 mixed=1 mixed=1"))
+      == "error unknown or repeated field\n"
+    expect send("d", asking.replace("FIELDS", "band_rows=60 mixed=0")) == "ok\n"
+    expect send("d", asking.replace("FIELDS", "band_rows=64 mixed=1")) == "ok\n"
+  })
+}
+
 // The frame of a band of `blank_page`.
 fn blank_frame(index: u16) -> List<u8> {
   band.encode(Band { index, rows: 2, row_size: 10, dots: List.filled(20, u8(0)) }, :runs)

@@ -3,6 +3,9 @@
 pub const ns_per_second = 1_000_000_000
 pub const max_band_rows = 1024
 
+// A band with a multiple of this many rows covers the same strip of paper at every scale.
+pub const mixed_rows_step = 8
+
 pub type LinkSpeed = Int where 1 <= it <= 1_000_000_000_000
 pub type Memory = Int where 1 <= it <= 1_000_000_000_000
 pub type BandRows = Int where 1 <= it <= max_band_rows
@@ -20,4 +23,5 @@ pub data Printer {
   raw_ns: Cost,         // for each decoded byte of a raw band
   runs_ns: Cost,        // for each decoded byte of a band of runs
   changes_ns: Cost,     // for each decoded byte of a band of changes
-}
+  mixed: Bool = false,  // whether it takes a sheet whose bands have two scales
+} where not mixed or band_rows % mixed_rows_step == 0

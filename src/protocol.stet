@@ -2,12 +2,18 @@
 import ./bitmap { Height, Width }
 import ./feed { Report }
 import ./page { Kind, Page }
-import ./printer { BandRows, Cost, LinkSpeed, Memory, Printer, RowTime }
+import ./printer { BandRows, Cost, LinkSpeed, Memory, Printer, RowTime, mixed_rows_step }
 
 pub type Request = printer(Printer) | page(Page)
 
 // Why the server ends a connection.
-pub type Violation = unknown_command | bad_field(Text) | unknown_field | no_printer | bad_report
+pub type Violation =
+  | unknown_command
+  | bad_field(Text)
+  | unknown_field
+  | uneven_bands
+  | no_printer
+  | bad_report
 
 pub Violation is Shown {
   fn text(self) -> Text {
@@ -15,6 +21,7 @@ pub Violation is Shown {
       :unknown_command => "unknown command"
       :bad_field(name) => "{name} is missing or out of range"
       :unknown_field => "unknown or repeated field"
+      :uneven_bands => "band_rows must be a multiple of {mixed_rows_step} with mixed=1"
       :no_printer => "describe the printer first"
       :bad_report => "unexpected report"
     }
@@ -57,7 +64,7 @@ fn read_page(edit fields: Fields) -> Page {
 }
 
 fn read_printer(edit fields: Fields) -> Printer {
-  Printer {
+  figures = Printer {
     link: fields.number("link", n => LinkSpeed.of(n)),
     round_trip_ns: fields.cost("round_trip_ns"),
     memory: fields.number("memory", n => Memory.of(n)),
@@ -69,13 +76,19 @@ fn read_printer(edit fields: Fields) -> Printer {
     runs_ns: fields.cost("runs_ns"),
     changes_ns: fields.cost("changes_ns"),
   }
+
+  mixed = fields.flag("mixed")
+  if mixed and figures.band_rows % mixed_rows_step != 0 { fail Violation.uneven_bands }
+  Printer { ..figures, mixed }
 }
 
 // A request's `name=value` words, which may come in any order.
 type Fields { unread: List<Text> }
 
+fn Fields.find(self, name: Str) -> Size? { @unread.find_where(word => word.cut('=').0 == name) }
+
 fn Fields.value(edit self, name: Str) -> Text {
-  at = @unread.find_where(word => word.cut('=').0 == name) else fail Violation.bad_field(name)
+  at = @find(name) else fail Violation.bad_field(name)
   word = @unread.remove(at)
   copy (word.cut('=').1 else fail Violation.bad_field(name))
 }
@@ -86,3 +99,9 @@ fn Fields.number<T>(edit self, name: Str, in_range: fn(Int) -> T?) -> T {
 }
 
 fn Fields.cost(edit self, name: Str) -> Cost { @number(name, n => Cost.of(n)) }
+
+// A flag is 0 or 1, and 0 if it's left out.
+fn Fields.flag(edit self, name: Str) -> Bool {
+  if @find(name) is none { return false }
+  @number(name, n => if n is 0 | 1 { some(n == 1) } else { none })
+}

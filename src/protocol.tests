@@ -25,6 +25,27 @@ test "a field that's unknown or repeated is refused" {
   expect parse_request("{hello} {each("link=1", "color=1", "x")}") fails :unknown_field
 }
 
+test "mixed is 0 or 1, and 0 if it's left out" {
+  line = hello.replace("band_rows=4", "band_rows=8")
+  (field, mixed) = each(("", false), ("mixed=0", false), ("mixed=1", true))
+  expect parse_request("{line} {field}") is :printer(printer) and printer.mixed == mixed
+  for wrong in ["mixed", "mixed=", "mixed=2", "mixed=-1", "mixed=yes"] {
+    expect parse_request("{line} {wrong}") fails :bad_field("mixed")
+  }
+}
+
+test "mixed=1 needs bands of a multiple of 8 rows" {
+  for rows in 1..=1024 {
+    line = hello.replace("band_rows=4", "band_rows={rows}")
+    expect parse_request("{line} mixed=0") == parse_request(line)
+    if rows % 8 == 0 {
+      expect parse_request("{line} mixed=1") succeeds
+    } else {
+      expect parse_request("{line} mixed=1") fails :uneven_bands
+    }
+  }
+}
+
 test "anything else isn't a command" {
   expect parse_request(each("", "  ", "PRINTER", "GET / HTTP/1.1")) fails :unknown_command
   expect parse_request([0xff]) fails :unknown_command
