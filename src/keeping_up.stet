@@ -4,24 +4,26 @@ part of sheet
 
 // Whether the page keeps up at this scale, in its smallest encodings or else in its quickest.
 spec fn page_keeps_up(page: Bitmap, printer: Printer, scale: Scale) -> Bool {
-  if scale == 1 { return keeps_up(page, printer, scale) }
-  page.reduced(scale) returns _ and keeps_up(page.reduced(scale), printer, scale)
+  if scale == 1 { return keeps_up(page, [], printer, scale) }
+  page.reduced(scale) returns _ and keeps_up(page.reduced(scale), [], printer, scale)
 }
 
-spec fn keeps_up(bitmap: Bitmap, printer: Printer, scale: Scale) -> Bool {
-  keeps_up_as(bitmap, printer, scale, :smallest) or keeps_up_as(bitmap, printer, scale, :quickest)
+spec fn keeps_up(bitmap: Bitmap, coarser: [Band?], printer: Printer, scale: Scale) -> Bool {
+  keeps_up_as(bitmap, coarser, printer, scale, :smallest)
+    or keeps_up_as(bitmap, coarser, printer, scale, :quickest)
 }
 
 // Whether there's any safe timetable with each band in an encoding that suits the preference.
 spec fn keeps_up_as(
   bitmap: Bitmap,
+  coarser: [Band?],
   printer: Printer,
   scale: Scale,
   preference: Preference,
 ) -> Bool {
   any loads: List<Load> {
     any times: Timetable {
-      are_preferred(loads, bitmap, printer, scale, preference)
+      are_preferred(loads, bitmap, coarser, printer, scale, preference)
         and schedule.is_safe(times, loads, pace_at(bitmap, printer, scale))
     }
   }
@@ -30,6 +32,7 @@ spec fn keeps_up_as(
 spec fn are_preferred(
   loads: [Load],
   bitmap: Bitmap,
+  coarser: [Band?],
   printer: Printer,
   scale: Scale,
   preference: Preference,
@@ -37,7 +40,7 @@ spec fn are_preferred(
   rows = rows_at(printer, scale)
   pace = pace_at(bitmap, printer, scale)
   loads.size == bitmap.band_count(rows) and every index, load in loads {
-    is_preferred(load, bitmap.band(rows, index), printer, pace, preference)
+    is_preferred(load, band_at(bitmap, coarser, rows, index), printer, pace, preference)
   }
 }
 
@@ -73,17 +76,23 @@ spec fn is_usable(load: Load, pace: Pace) -> Bool {
 }
 
 spec fn page_shortfall(page: Bitmap, printer: Printer, scale: Scale) -> Shortfall {
-  shortfall(if scale == 1 { page } else { page.reduced(scale) }, printer, scale)
+  shortfall(if scale == 1 { page } else { page.reduced(scale) }, [], printer, scale)
 }
 
 // What to blame if the bitmap doesn't keep up. The memory or the decoding is only blamed if no
 // choice of encodings would get round it.
-spec fn shortfall(bitmap: Bitmap, printer: Printer, scale: Scale) -> Shortfall {
+spec fn shortfall(bitmap: Bitmap, coarser: [Band?], printer: Printer, scale: Scale) -> Shortfall {
   rows = rows_at(printer, scale)
   pace = pace_at(bitmap, printer, scale)
   count = bitmap.band_count(rows)
-  all_fit = every index in 0..count { can_fit(bitmap.band(rows, index), printer, pace) }
-  all_decode = every index in 1..count { can_be_used(bitmap.band(rows, index), printer, pace) }
+  all_fit = every index in 0..count {
+    can_fit(band_at(bitmap, coarser, rows, index), printer, pace)
+  }
+
+  all_decode = every index in 1..count {
+    can_be_used(band_at(bitmap, coarser, rows, index), printer, pace)
+  }
+
   if not all_fit { :memory } else if not all_decode { :decoding } else { :link }
 }
 

@@ -94,34 +94,45 @@ fn at_scale(page: Bitmap, printer: Printer, scale: Scale) -> Sheet fails Shortfa
   claim if page_keeps_up(page, printer, scale) { succeeds }
   claim if fails reason { reason == page_shortfall(page, printer, scale) }
 
-  if scale == 1 { fit(page, printer, scale) } else { fit(page.reduced(scale), printer, scale) }
+  if scale == 1 {
+    fit(page, [], printer, scale)
+  } else {
+    fit(page.reduced(scale), [], printer, scale)
+  }
 }
 
-fn fit(bitmap: Bitmap, printer: Printer, scale: Scale) -> Sheet fails Shortfall {
+// Where `coarser` has a band, it's sent in place of the bitmap's own.
+fn fit(bitmap: Bitmap, coarser: [Band?], printer: Printer, scale: Scale) -> Sheet fails Shortfall {
   claim if succeeds {
-    result.scale == scale and shows(result, bitmap) and suits(result, printer)
+    result.scale == scale and shows(result, bitmap, coarser) and suits(result, printer)
   }
 
-  claim if keeps_up(bitmap, printer, scale) { succeeds }
-  claim if fails reason { reason == shortfall(bitmap, printer, scale) }
+  claim if keeps_up(bitmap, coarser, printer, scale) { succeeds }
+  claim if fails reason { reason == shortfall(bitmap, coarser, printer, scale) }
 
-  encode_page(bitmap, printer, scale, :smallest) catch _ {
-    encode_page(bitmap, printer, scale, :quickest)
+  encode_page(bitmap, coarser, printer, scale, :smallest) catch _ {
+    encode_page(bitmap, coarser, printer, scale, :quickest)
   }
+}
+
+fn band_at(bitmap: Bitmap, coarser: [Band?], band_rows: RowCount, index: Int) -> Band {
+  require 0 <= index < bitmap.band_count(band_rows)
+
+  if coarser.get(index) is some(some(coarse)) { coarse } else { bitmap.band(band_rows, index) }
 }
 
 spec fn shows_page(sheet: Sheet, page: Bitmap) -> Bool {
-  if sheet.scale == 1 { return shows(sheet, page) }
-  page.reduced(sheet.scale) returns _ and shows(sheet, page.reduced(sheet.scale))
+  if sheet.scale == 1 { return shows(sheet, page, []) }
+  page.reduced(sheet.scale) returns _ and shows(sheet, page.reduced(sheet.scale), [])
 }
 
-// Whether the frames are the bitmap's bands, all of them and in order.
-spec fn shows(sheet: Sheet, bitmap: Bitmap) -> Bool {
+// Whether the frames are these bands, all of them and in order.
+spec fn shows(sheet: Sheet, bitmap: Bitmap, coarser: [Band?]) -> Bool {
   sheet.width == bitmap.width
     and sheet.height == bitmap.height
     and sheet.frames.size == bitmap.band_count(sheet.band_rows)
     and every index, frame in sheet.frames {
-      band.carries(frame, bitmap.band(sheet.band_rows, index))
+      band.carries(frame, band_at(bitmap, coarser, sheet.band_rows, index))
     }
 }
 
@@ -134,8 +145,8 @@ spec fn suits(sheet: Sheet, printer: Printer) -> Bool {
     and sheet.pace.band_ns == sheet.band_rows * sheet.scale * printer.row_ns
     and sheet.pace.room + 2 * sheet.band_rows * row_size == printer.memory
     and every index, frame in sheet.frames {
-      rows = min(sheet.band_rows, sheet.height - index * sheet.band_rows)
-      sheet.loads[index].decode_ns == decode_ns(frame, rows * row_size, printer)
+      band.decode(frame) returns decoded
+        and sheet.loads[index].decode_ns == decode_ns(frame, decoded.dots.size, printer)
     }
 }
 
@@ -150,18 +161,23 @@ spec fn decode_ns(frame: [u8], decoded_size: Int, printer: Printer) -> Int {
   printer.setup_ns + frame.size * printer.read_ns + decoded_size * byte_ns
 }
 
-fn encode_page(bitmap: Bitmap, printer: Printer, scale: Scale, preference: Preference) -> Sheet
-    fails Shortfall {
+fn encode_page(
+  bitmap: Bitmap,
+  coarser: [Band?],
+  printer: Printer,
+  scale: Scale,
+  preference: Preference,
+) -> Sheet fails Shortfall {
   claim if succeeds {
-    result.scale == scale and shows(result, bitmap) and suits(result, printer)
+    result.scale == scale and shows(result, bitmap, coarser) and suits(result, printer)
   }
 
   claim if succeeds {
-    are_preferred(result.loads, bitmap, printer, scale, preference)
+    are_preferred(result.loads, bitmap, coarser, printer, scale, preference)
   }
 
-  claim if keeps_up_as(bitmap, printer, scale, preference) { succeeds }
-  claim if fails reason { reason == shortfall(bitmap, printer, scale) }
+  claim if keeps_up_as(bitmap, coarser, printer, scale, preference) { succeeds }
+  claim if fails reason { reason == shortfall(bitmap, coarser, printer, scale) }
 
   // A band covers about as much paper at every resolution.
   band_rows: RowCount = printer.band_rows.ceil_div(scale)
@@ -175,11 +191,11 @@ fn encode_page(bitmap: Bitmap, printer: Printer, scale: Scale, preference: Prefe
   for index in 0..bitmap.band_count(band_rows) {
     invariant frames.size == index and loads.size == index
     invariant every done, load in loads {
-      is_best(load, bitmap.band(band_rows, done), printer, pace, preference)
+      is_best(load, band_at(bitmap, coarser, band_rows, done), printer, pace, preference)
     }
 
     Encoded { frame, load } =
-      take encode_best(bitmap.band(band_rows, index), printer, pace, preference)
+      take encode_best(band_at(bitmap, coarser, band_rows, index), printer, pace, preference)
     frames.push(frame)
     loads.push(load)
   }
@@ -189,7 +205,7 @@ fn encode_page(bitmap: Bitmap, printer: Printer, scale: Scale, preference: Prefe
   // Whatever timetable is safe for other preferred encodings is safe for these.
   prove every others: List<Load> {
     every times: Timetable {
-      if are_preferred(others, bitmap, printer, scale, preference)
+      if are_preferred(others, bitmap, coarser, printer, scale, preference)
           and schedule.is_safe(times, others, pace) {
         schedule.is_safe(times, loads, pace)
       }

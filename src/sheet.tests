@@ -64,6 +64,15 @@ test "a band's cost counts its setup, its frame and its dots" {
     == [Load { size: 416, decode_ns: 7 + 832 + 1200 }, Load { size: 116, decode_ns: 7 + 232 + 300 }]
 }
 
+test "a coarser band takes its place in the sheet, and is charged for its own dots" {
+  page = bitmap_of(noise(1200))
+  coarse = Band { index: 1, rows: 2, row_size: 50, dots: noise(100), zoom: 2 }
+  made = fit(page, [none, coarse, none], Printer { ..quick, raw_ns: 3 }, 1)
+  expect made.frames.map(frame => band.decode(frame)) == [page.band(4, 0), coarse, page.band(4, 2)]
+  expect made.loads[1] == Load { size: 116, decode_ns: 300 }
+  expect made.pace == full_size(page, quick).pace
+}
+
 // Returns the scale and the notice for a page of noise.
 fn outcome(printer: Printer) -> (Int, Shortfall?) {
   prepared = prepare(bitmap_of(noise(100 * 400)), printer)
