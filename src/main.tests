@@ -84,6 +84,17 @@ test "a page that can't keep up comes at a lower resolution, after a notice" wit
   })
 }
 
+test "a sheet is mixed only if the latest printer line asks for that" with scenarios {
+  figures = hello.replace("link=1000", "link=15000").replace("band_rows=2", "band_rows=8")
+  page = "page kind=report width=320 height=400 seed=1\n"
+  with_server(() => {
+    expect send("a", figures.replace("\n", " mixed=1\n")) == "ok\n"
+    expect send("a", page).starts_with("notice mixed light=1 heavy=2 heavy_bands=26 reason=link\n")
+    expect send("b", figures.replace("\n", " mixed=1\n") + figures) == "ok\nok\n"
+    expect send("b", page).starts_with("notice reduced scale=2 reason=link\n")
+  })
+}
+
 test "a page that can't be printed is refused, and the printer may go on" with scenarios {
   with_server(() => {
     expect send("a", hello.replace("memory=1000", "memory=10")) == "ok\n"

@@ -1,8 +1,8 @@
 // Prepares a page for one printer: it chooses the resolution and each band's encoding, and plans
 // the start.
-part keeping_up
+part keeping_up, mixing
 
-import ./band { Band, Encoding, RowCount }
+import ./band { Band, Encoding, RowCount, Zoom }
 import ./bitmap { Bitmap, Height, Scale, Width }
 import ./printer { Cost, Printer }
 import ./schedule { Load, Pace, Shortfall, Timetable }
@@ -48,10 +48,22 @@ pub fn Sheet.moving_time(self) -> Duration {
 type Preference = smallest | quickest
 
 // The notice says why the page couldn't keep up at full resolution.
-pub data Prepared { sheet: Sheet, notice: Shortfall? }
+pub data Prepared { sheet: Sheet, notice: Shortfall?, mix: Mix? = none }
+
+// A page that has to be reduced goes as a mixed sheet if the printer takes those, and one keeps up.
+pub fn prepare(page: Bitmap, printer: Printer) -> Prepared fails Shortfall {
+  uniform = at_one_scale(page, printer)
+  if printer.mixed
+      and uniform.sheet.scale > 1
+      and best_mix(page, printer, uniform.sheet.scale) is some((mixed, mix)) {
+    return Prepared { sheet: mixed, notice: uniform.notice, mix }
+  }
+
+  uniform
+}
 
 // Uses the best resolution that keeps up. If none does, it fails with the reason for the lowest.
-pub fn prepare(page: Bitmap, printer: Printer) -> Prepared fails Shortfall {
+fn at_one_scale(page: Bitmap, printer: Printer) -> Prepared fails Shortfall {
   claim if succeeds {
     shows_page(result.sheet, page) and suits(result.sheet, printer)
   }

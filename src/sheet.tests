@@ -93,3 +93,71 @@ test "too little memory or slow decoding also lowers the resolution" {
   expect outcome(Printer { ..quick, read_ns: 10 }) == (2, some(:decoding))
   expect outcome(Printer { ..quick, memory: 1215, setup_ns: 8001 }) fails :decoding
 }
+
+// ## Mixed sheets
+
+test "a band is heavy if its smallest payload is over a quarter of its raw one" {
+  // Each run packs into 2 bytes.
+  for (dots, expected) in [
+    ("aaaaaaaabbbbbbbb", false),
+    ("aaaaaaaabbbbbbb", true),
+    ("aaaaaaaabbbbcccc", true),
+  ] {
+    source = Band { index: 0, rows: 1, row_size: dots.size, dots: copy dots.bytes }
+    expect is_heavy(source) == expected
+  }
+
+  // Only changes make this one small.
+  row = noise(100)
+  expect not is_heavy(bitmap_of(concat([row, row, row, row, row])).band(5, 0))
+}
+
+// A band has 800 bytes at full resolution, and prints in 8,000 ns.
+const mixing = Printer { ..quick, band_rows: 8, mixed: true }
+
+// It has 2 blank bands, 100 of noise and 2 more blank ones.
+fn framed_noise() -> Bitmap {
+  blank = List.filled(1600, u8(0))
+  bitmap_of(concat([blank, noise(80_000), blank]))
+}
+
+test "the light bands get the best scale that keeps up, and then the heavy ones" {
+  (memory, link, light, heavy) = each(
+    (2100, 40_000_000, 1, 2),
+    (2100, 12_000_000, 1, 4),
+    (2100, 4_000_000, 1, 8),
+    (600, 12_000_000, 2, 4),
+    (600, 4_000_000, 2, 8),
+    (200, 4_000_000, 4, 8),
+  )
+  prepared = prepare(framed_noise(), Printer { ..mixing, memory, link })
+  expect prepared.mix == Mix { light, heavy, heavy_bands: 100 } and prepared.sheet.scale == light
+  (finer, coarser) = (framed_noise().reduced(light), framed_noise().reduced(heavy))
+  for index, frame in prepared.sheet.frames {
+    expect band.decode(frame)
+      == if 2 <= index < 102 {
+        Band { ..coarser.band(8 / heavy, index), zoom: heavy / light }
+      } else {
+        finer.band(8 / light, index)
+      }
+  }
+}
+
+test "a sheet isn't mixed if its heavy bands would be coarser than with one scale" {
+  // There's room for a frame at a quarter beside two full bands, but not for one at a half.
+  printer = Printer { ..mixing, memory: 1600 + 200 }
+  expect best_mix(framed_noise(), printer, 4)?.1 == Mix { light: 1, heavy: 4, heavy_bands: 100 }
+  prepared = prepare(framed_noise(), printer)
+  expect prepared.mix is none and prepared.sheet.scale == 2
+}
+
+test "a sheet isn't mixed if it keeps up in full, or its bands are all of one sort" {
+  (page, memory, scale) = each(
+    (framed_noise(), 100_000, 1),
+    (bitmap_of(noise(16_000)), 600, 4),
+    (bitmap_of(List.filled(16_000, u8(0))), 200, 4),
+  )
+  prepared = prepare(page, Printer { ..mixing, memory })
+  expect prepared.mix is none and prepared.sheet.scale == scale
+  expect prepared == prepare(page, Printer { ..mixing, memory, mixed: false })
+}

@@ -4,13 +4,14 @@ import net
 import tasks
 import server/listener { Connection }
 import server/slots
-import ./bitmap
+import ./bitmap { Scale }
 import ./feed { Feed, Step }
 import ./outbox { Outbox }
 import ./page { Page }
 import ./printer { Printer }
 import ./protocol { Violation }
-import ./sheet { Sheet }
+import ./schedule { Shortfall }
+import ./sheet { Mix, Sheet }
 
 const max_line_size = 1024
 
@@ -77,9 +78,7 @@ fn print_page(edit connection: Connection, page: Page, printer: Printer) {
     any sheet.prepare(_, _) returned prepared {
       prepared.sheet == sent
         and if prepared.notice is some(reason) {
-          any send(_, bytes) returned _ {
-            bytes == "notice reduced scale={sent.scale} reason={reason.name}\n".bytes
-          }
+          any send(_, bytes) returned _ { is_notice(bytes, sent.scale, prepared.mix, reason) }
         } else {
           send never called
         }
@@ -92,7 +91,13 @@ fn print_page(edit connection: Connection, page: Page, printer: Printer) {
 
   prepared = computed else fail listener.EndReason.full
   if prepared.notice is some(reason) {
-    send(edit connection, "notice reduced scale={prepared.sheet.scale} reason={reason.name}\n")
+    change = if prepared.mix is some(mix) {
+      "mixed light={mix.light} heavy={mix.heavy} heavy_bands={mix.heavy_bands}"
+    } else {
+      "reduced scale={prepared.sheet.scale}"
+    }
+
+    send(edit connection, "notice {change} reason={reason.name}\n")
   }
 
   // A slow printer is rightly silent for long stretches, so the limit is on the sheet as a whole.
@@ -104,6 +109,15 @@ fn print_page(edit connection: Connection, page: Page, printer: Printer) {
   tasks.limit_waits(time_limit, () => send_sheet(edit connection, prepared.sheet, start_by))
   (connection.read_timeout, connection.write_timeout) = (none, none)
   connection.evict_when_full = options.evict_when_full
+}
+
+spec fn is_notice(bytes: [u8], scale: Scale, mix: Mix?, reason: Shortfall) -> Bool {
+  if mix is some(Mix { light, heavy, heavy_bands }) {
+    bytes
+      == "notice mixed light={light} heavy={heavy} heavy_bands={heavy_bands} reason={reason.name}\n".bytes
+  } else {
+    bytes == "notice reduced scale={scale} reason={reason.name}\n".bytes
+  }
 }
 
 fn send_sheet(edit connection: Connection, prepared: Sheet, start_by: MonotonicTime) {
