@@ -25,13 +25,16 @@ pub type Sheet {
 
 // The most that a sheet's lines come to, from its notice to `done`.
 const lines_size = 128
+const mixed_lines_size = 160
 
 // How long the sheet would take if sending, decoding and printing never overlapped.
-pub fn Sheet.longest_time(self) -> Duration {
-  var total = schedule.transfer_ns(lines_size, @pace.link).ceil_div(1000) * 1us
-  for load in @loads {
-    working_ns = schedule.transfer_ns(load.size, @pace.link) + load.decode_ns
-    total += (working_ns + @pace.round_trip_ns + @pace.band_ns).ceil_div(1000) * 1us
+pub fn Prepared.longest_time(self) -> Duration {
+  pace = @sheet.pace
+  lines = if @mix is none { lines_size } else { mixed_lines_size }
+  var total = schedule.transfer_ns(lines, pace.link).ceil_div(1000) * 1us
+  for load in @sheet.loads {
+    working_ns = schedule.transfer_ns(load.size, pace.link) + load.decode_ns
+    total += (working_ns + pace.round_trip_ns + pace.band_ns).ceil_div(1000) * 1us
   }
 
   total

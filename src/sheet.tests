@@ -161,3 +161,13 @@ test "a sheet isn't mixed if it keeps up in full, or its bands are all of one so
   expect prepared.mix is none and prepared.sheet.scale == scale
   expect prepared == prepare(page, Printer { ..mixing, memory, mixed: false })
 }
+
+test "a mixed sheet is given time for its longer notice" {
+  longest_lines = "notice mixed light=1 heavy=2 heavy_bands=2559 reason=decoding\n"
+    + "sheet width=16384 height=20480 scale=1 band_rows=1024 bands=2560 lead=2560\nstart\ndone\n"
+  page = bitmap_of(concat([List.filled(800, u8(0)), noise(800)]))
+  prepared = prepare(page, Printer { ..mixing, link: 1, memory: 2100 })
+  frames_size = prepared.sheet.loads.sum(load => load.size)
+  expect prepared.mix is not none
+  expect prepared.longest_time() >= (longest_lines.size + frames_size) * 1s
+}

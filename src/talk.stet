@@ -102,7 +102,7 @@ fn print_page(edit connection: Connection, page: Page, printer: Printer) {
 
   // A slow printer is rightly silent for long stretches, so the limit is on the sheet as a whole.
   // It also has to keep its place, since hanging up on it would spoil a sheet.
-  time_limit = 60s + prepared.sheet.longest_time() * 2
+  time_limit = 60s + prepared.longest_time() * 2
   start_by = Clock.monotonic() + time_limit - prepared.sheet.moving_time()
   (connection.read_timeout, connection.write_timeout) = (time_limit, time_limit)
   connection.evict_when_full = :never
