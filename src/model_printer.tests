@@ -2,7 +2,7 @@
 // It keeps a clock of its own. It sends its reports one at a time, in the order of that clock, and
 // takes whatever comes back to have set out a round trip after that report.
 import server/scenarios { write_bytes }
-import ./band
+import ./band { Band }
 import ./page { Page }
 import ./printer { Printer }
 
@@ -14,10 +14,12 @@ pub data Printout {
   frames: List<List<u8>> = [],
   scale: Int = 0,
   lead: Int = 0,
-  dots: List<u8> = [],
+  bands: List<Band> = [],
   late_bands: Int = 0,
   peak_memory: Int = 0,
 }
+
+pub fn Printout.dots(self) -> List<u8> { @bands.flat_map(it => it.dots) }
 
 data Arrival { at: Int, size: Int, decode_ns: Int }
 
@@ -87,7 +89,8 @@ fn exchange(connection: Str, text: Str, patience: Duration) -> List<u8> {
 fn description(p: Printer) -> Text {
   "printer link={p.link} round_trip_ns={p.round_trip_ns} memory={p.memory} "
     + "band_rows={p.band_rows} row_ns={p.row_ns} setup_ns={p.setup_ns} read_ns={p.read_ns} "
-    + "raw_ns={p.raw_ns} runs_ns={p.runs_ns} changes_ns={p.changes_ns}\n"
+    + "raw_ns={p.raw_ns} runs_ns={p.runs_ns} changes_ns={p.changes_ns}"
+    + if p.mixed { " mixed=1\n" } else { "\n" }
 }
 
 fn Model.receive(edit self, bytes: [u8]) {
@@ -118,7 +121,7 @@ fn Model.receive_line(edit self, line: Str) {
   }
 }
 
-fn field(line: Str, name: Str) -> Int {
+pub fn field(line: Str, name: Str) -> Int {
   line.cut_text(" {name}=").1?.cut(' ').0.to_int() else panic("no {name}")
 }
 
@@ -126,7 +129,7 @@ fn Model.receive_frame(edit self, frame: [u8]) {
   decoded = band.decode(frame) catch _ { panic("a bad frame") }
   if decoded.index != @arrivals.size { panic("a band is out of order") }
   @printout.frames.push(copy frame)
-  @printout.dots.extend(decoded.dots)
+  @printout.bands.push(decoded)
   @used_memory += frame.size
   @printout.peak_memory = max(@printout.peak_memory, @used_memory)
 
@@ -135,7 +138,7 @@ fn Model.receive_frame(edit self, frame: [u8]) {
 }
 
 pub fn decode_ns(printer: Printer, frame: [u8], decoded_size: Int) -> Int {
-  byte_ns = [printer.raw_ns, printer.runs_ns, printer.changes_ns][frame[1]]
+  byte_ns = [printer.raw_ns, printer.runs_ns, printer.changes_ns][frame[1] % 4]
   printer.setup_ns + frame.size * printer.read_ns + decoded_size * byte_ns
 }
 

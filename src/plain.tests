@@ -39,45 +39,85 @@ pub fn reduced(page: Bitmap, scale: Scale) -> Bitmap {
 // The notice or the refusal that a page should get, or none if it should print as it is. It's
 // found by trying each resolution on the model printer, with every lead.
 pub fn verdict(page: Bitmap, printer: Printer) -> Text? {
-  at_full_size = trouble(page, printer, 1) else return none
-  for scale in [2, 4] {
-    if trouble(page, printer, scale) is none {
-      return "notice reduced scale={scale} reason={at_full_size}"
+  reason = trouble(page, printer, 1, 1) else return none
+  scale = [2, 4, 8].first_where(it => trouble(page, printer, it, it) is none)
+    else return "refused reason={try trouble(page, printer, 8, 8)}"
+
+  full = cut(page, printer, 1)
+  heavy_bands = full.count(it => is_heavy(it))
+  if printer.mixed and 0 < heavy_bands < full.size {
+    for light in [1, 2, 4, 8] {
+      for heavy in [1, 2, 4, 8] {
+        if light < heavy <= scale and trouble(page, printer, light, heavy) is none {
+          return "notice mixed light={light} heavy={heavy} heavy_bands={heavy_bands} reason={reason}"
+        }
+      }
     }
   }
 
-  if trouble(page, printer, 8) is some(reason) { return "refused reason={reason}" }
-  "notice reduced scale=8 reason={at_full_size}"
+  "notice reduced scale={scale} reason={reason}"
+}
+
+// The sheet's line, up to its lead.
+pub fn header(page: Bitmap, printer: Printer, scale: Scale) -> Text {
+  (height, band_rows) = (page.height.ceil_div(scale), printer.band_rows.ceil_div(scale))
+  "sheet width={page.width.ceil_div(scale)} height={height} scale={scale} band_rows={band_rows} "
+    + "bands={height.ceil_div(band_rows)} lead="
+}
+
+// The bands of a sheet with these scales for its light and heavy bands, which may be the same.
+pub fn bands(page: Bitmap, printer: Printer, light: Scale, heavy: Scale) -> List<Band> {
+  var chosen = cut(page, printer, light)
+  if heavy == light { return chosen }
+  coarse = cut(page, printer, heavy)
+  for index, full in cut(page, printer, 1) {
+    if is_heavy(full) {
+      chosen[index] = Band { ..coarse[index], zoom: heavy / light }
+    }
+  }
+
+  chosen
+}
+
+fn cut(page: Bitmap, printer: Printer, scale: Scale) -> List<Band> {
+  small = reduced(page, scale)
+  row_size = small.width.ceil_div(8)
+  var all = List<Band>()
+  for dots in small.dots.chunks(printer.band_rows.ceil_div(scale) * row_size) {
+    all.push(Band { index: u16(all.size), rows: dots.size / row_size, row_size, dots: copy dots })
+  }
+
+  all
+}
+
+fn is_heavy(source: Band) -> Bool {
+  payloads = Encoding.all.map(encoding => Int(band.encode(source, encoding).load_be32(8)))
+  F64(payloads.sorted()[0]) > F64(payloads[0]) / 4.0
 }
 
 data Option { frame: List<u8>, fits: Bool, is_usable: Bool, busy_ns: Int }
 
-fn trouble(page: Bitmap, printer: Printer, scale: Scale) -> Text? {
-  small = reduced(page, scale)
-  band_rows = printer.band_rows.ceil_div(scale)
-  row_size = small.width.ceil_div(8)
-  var bands = List<List<Option>>()
-  for dots in small.dots.chunks(band_rows * row_size) {
-    source = Band { index: u16(bands.size), rows: dots.size / row_size, row_size, dots: copy dots }
-    bands.push(Encoding.all.map(encoding => {
-      frame = band.encode(source, encoding)
-      decode_ns = model_printer.decode_ns(printer, frame, dots.size)
-      fits = 2 * band_rows * row_size + frame.size <= printer.memory
-      is_usable = fits and (bands.is_empty() or decode_ns <= band_rows * scale * printer.row_ns)
-      busy_ns = (frame.size * 1_000_000_000).ceil_div(printer.link) + decode_ns
-      Option { frame, fits, is_usable, busy_ns }
-    }))
-  }
+fn trouble(page: Bitmap, printer: Printer, light: Scale, heavy: Scale) -> Text? {
+  band_rows = printer.band_rows.ceil_div(light)
+  row_size = page.width.ceil_div(light).ceil_div(8)
+  choices = bands(page, printer, light, heavy).map(source => Encoding.all.map(encoding => {
+    frame = band.encode(source, encoding)
+    decode_ns = model_printer.decode_ns(printer, frame, source.dots.size)
+    fits = 2 * band_rows * row_size + frame.size <= printer.memory
+    is_usable = fits and (source.index == 0 or decode_ns <= band_rows * light * printer.row_ns)
+    busy_ns = (frame.size * 1_000_000_000).ceil_div(printer.link) + decode_ns
+    Option { frame, fits, is_usable, busy_ns }
+  }))
 
-  if bands.any(options => not options.any(it => it.fits)) { return "memory" }
-  if bands.any(options => not options.any(it => it.is_usable)) { return "decoding" }
+  if choices.any(options => not options.any(it => it.fits)) { return "memory" }
+  if choices.any(options => not options.any(it => it.is_usable)) { return "decoding" }
 
-  usable = bands.map(options => options.filter(it => it.is_usable))
+  usable = choices.map(options => options.filter(it => it.is_usable))
   smallest = usable.map(options => options.sorted_by(it => (it.frame.size, it.busy_ns))[0].frame)
   quickest = usable.map(options => options.sorted_by(it => (it.busy_ns, it.frame.size))[0].frame)
-  header = "sheet width={small.width} scale={scale} band_rows={band_rows} lead=0"
+  line = header(page, printer, light) + "0"
   for frames in [smallest, quickest] {
-    if model_printer.smallest_lead(printer, header, frames) is not none { return none }
+    if model_printer.smallest_lead(printer, line, frames) is not none { return none }
   }
 
   "link"
