@@ -12,6 +12,7 @@ import struct
 import sys
 import time
 import zlib
+from functools import cache
 
 # A4 at 600 dots per inch, in about three seconds.
 PRINTER = dict(link=250_000, round_trip_ns=20_000_000, memory=1_000_000, band_rows=64, row_ns=450_000,
@@ -25,6 +26,15 @@ MAX_LINE = 1024
 
 class Damaged(Exception):
     """What arrived isn't what the server sent."""
+
+
+def encoding_of(frame):
+    return ENCODINGS[frame[1] % 4]
+
+
+def zoom_of(frame):
+    """Returns the band's scale divided by the sheet's."""
+    return frame[1] // 4 + 1
 
 
 def unpack_runs(code):
@@ -56,9 +66,9 @@ def frame_size(unread):
     out the size in the header, or a damaged one could leave this waiting for bytes that never come."""
     if len(unread) < HEADER.size:
         return 0
-    _, encoding, _, rows, row_size, stated = HEADER.unpack_from(unread)
+    _, form, _, rows, row_size, stated = HEADER.unpack_from(unread)
     end, left = HEADER.size, rows * row_size
-    if encoding == ENCODINGS.index("raw"):
+    if form % 4 == ENCODINGS.index("raw"):
         end, left = end + left, 0
     while left > 0 and end < len(unread):
         control = unread[end]
@@ -70,12 +80,12 @@ def frame_size(unread):
 
 
 def decode(frame):
-    _, encoding, _, rows, row_size, _ = HEADER.unpack_from(frame)
+    _, _, _, rows, row_size, _ = HEADER.unpack_from(frame)
     payload = frame[HEADER.size:-4]
-    dots = payload if ENCODINGS[encoding] == "raw" else unpack_runs(payload)
+    dots = payload if encoding_of(frame) == "raw" else unpack_runs(payload)
     if len(dots) != rows * row_size:
         raise ValueError("a band has the wrong size")
-    if ENCODINGS[encoding] == "changes":
+    if encoding_of(frame) == "changes":
         above = 0
         for at in range(0, len(dots), row_size):
             above ^= int.from_bytes(dots[at:at + row_size], "big")
@@ -83,11 +93,31 @@ def decode(frame):
     return bytes(dots)
 
 
+@cache
+def widened(byte, zoom):
+    return int("".join(bit * zoom for bit in f"{byte:08b}"), 2).to_bytes(zoom, "big")
+
+
+def enlarge(frame, width):
+    """Returns the band's dots at the sheet's scale, cut off at the sheet's width."""
+    dots, zoom, row_size = decode(frame), zoom_of(frame), HEADER.unpack_from(frame)[4]
+    if zoom == 1:
+        return dots
+    out = bytearray()
+    for at in range(0, len(dots), row_size):
+        row = bytearray().join(widened(byte, zoom) for byte in dots[at:at + row_size])[:(width + 7) // 8]
+        row[-1] &= 0xff << (-width % 8)
+        out += row * zoom
+    return bytes(out)
+
+
 class Job:
     """One page. Times are in nanoseconds, on the monotonic clock."""
 
     def __init__(self, address, **fields):
         self.printer = {name: int(fields.pop(name, value)) for name, value in PRINTER.items()}
+        if "mixed" in fields:
+            self.printer["mixed"] = int(fields.pop("mixed"))
         self.page = PAGE | fields
         self.lines, self.sheet, self.frames, self.arrived_at = [], {}, [], []
         self.got = self.freed = self.late = self.memory = self.peak_memory = 0
@@ -171,12 +201,15 @@ class Job:
         return self.started_at + band * self.sheet["band_rows"] * self.sheet["scale"] * self.printer["row_ns"]
 
     def cost(self, frame):
-        _, encoding, _, rows, row_size, _ = HEADER.unpack_from(frame)
+        _, _, _, rows, row_size, _ = HEADER.unpack_from(frame)
         return (self.printer["setup_ns"] + len(frame) * self.printer["read_ns"]
-                + rows * row_size * self.printer[f"{ENCODINGS[encoding]}_ns"])
+                + rows * row_size * self.printer[f"{encoding_of(frame)}_ns"])
 
     def dots(self):
-        return b"".join(decode(frame) for frame in self.frames)
+        """Returns the picture at the sheet's scale. A heavy last band may reach past its end."""
+        width, height = self.sheet["width"], self.sheet["height"]
+        dots = b"".join(enlarge(frame, width) for frame in self.frames)
+        return dots[:height * ((width + 7) // 8)] if zoom_of(self.frames[-1]) > 1 else dots
 
 
 def main():
@@ -189,7 +222,7 @@ def main():
         sys.exit(1)
     with open(sys.argv[2], "wb") as out:
         out.write(f"P4 {job.sheet['width']} {job.sheet['height']}\n".encode() + job.dots())
-    counts = ", ".join(f"{sum(f[1] == code for f in job.frames)} {name}" for code, name in enumerate(ENCODINGS))
+    counts = ", ".join(f"{sum(encoding_of(f) == name for f in job.frames)} {name}" for name in ENCODINGS)
     print(f"bands: {counts}; {job.late} late; memory: {job.peak_memory} of {job.printer['memory']} bytes")
 
 

@@ -12,7 +12,7 @@ from pathlib import Path
 
 sys.dont_write_bytecode = True
 sys.path.insert(0, str(Path(__file__).resolve().parent.parent / "demo"))
-from printer import ENCODINGS, Damaged, Job
+from printer import ENCODINGS, Damaged, Job, zoom_of
 
 ADDRESS = ("127.0.0.1", int(os.environ["PORT"]))
 
@@ -67,9 +67,70 @@ def the_printer_notices_any_damaged_byte(pool):
 
 
 def the_readmes_examples(pool):
-    full, reduced = pool.map(lambda fields: printed(**fields), [{}, dict(memory=300_000)])
+    examples = [{}, dict(memory=300_000), dict(memory=300_000, mixed=1)]
+    full, reduced, mixed = pool.map(lambda fields: printed(**fields), examples)
     assert full.lines[1] == "sheet width=4960 height=7016 scale=1 band_rows=64 bands=110 lead=54"
     assert reduced.lines[1] == "notice reduced scale=2 reason=link"
+    assert mixed.lines[1] == "notice mixed light=1 heavy=2 heavy_bands=28 reason=link"
+
+
+def other_pages_are_answered_as_without_mixed(pool):
+    cases = [
+        ({}, "sheet width=4960 height=7016 scale=1 band_rows=64 bands=110 lead=54"),
+        (dict(memory=100_000), "notice reduced scale=2 reason=memory"),
+        (dict(kind="text", link=30_000, memory=131_072), "notice reduced scale=4 reason=link"),
+        (dict(kind="noise", memory=300_000), "notice reduced scale=4 reason=link"),
+        (dict(memory=1000), "refused reason=memory"),
+    ]
+    jobs = [[pool.submit(Job, ADDRESS, **fields, mixed=mixed) for mixed in (1, 0)] for fields, _ in cases]
+    for (_, answer), pair in zip(cases, jobs):
+        asked, unasked = (job.result() for job in pair)
+        assert asked.lines[1] == answer, asked.lines
+        assert (asked.lines, asked.frames) == (unasked.lines, unasked.frames)
+
+
+def rows_of(dots, width):
+    """Returns each row as a string of bits, with its padding."""
+    size = (width + 7) // 8
+    return ["".join(f"{byte:08b}" for byte in dots[at:at + size]) for at in range(0, len(dots), size)]
+
+
+def expect_mixed_picture(zoom, **fields):
+    """The page has to be mixed, with its light bands in full and its heavy ones as without `mixed`."""
+    mixed, reduced, full = printed(**fields, mixed=1), printed(**fields), printed(**fields | dict(memory=10**7))
+    assert (mixed.sheet["scale"], reduced.sheet["scale"], full.sheet["scale"]) == (1, zoom, 1)
+    assert {zoom_of(frame) for frame in mixed.frames} == {1, zoom}
+
+    width = fields["width"]
+    expected, coarse = rows_of(full.dots(), width), rows_of(reduced.dots(), reduced.sheet["width"])
+    for y in range(fields["height"]):
+        if zoom_of(mixed.frames[y // fields["band_rows"]]) > 1:
+            expected[y] = "".join(coarse[y // zoom][x // zoom] for x in range(width)) + "0" * (-width % 8)
+    assert rows_of(mixed.dots(), width) == expected
+    return mixed
+
+
+RAGGED = dict(width=1001, height=1403, seed=3, band_rows=32, link=30_000, memory=24_000)
+
+
+def heavy_bands_are_enlarged_and_cut_off_at_the_edges():
+    expect_mixed_picture(2, **RAGGED)
+    # The last band of these is heavy, and has one row at any scale.
+    for fields in (dict(width=1, height=385, band_rows=32, memory=224, link=300_000),
+                   dict(width=9, height=257, band_rows=8, memory=382, link=10**6)):
+        assert zoom_of(expect_mixed_picture(4, **INSTANT | fields, kind="photo").frames[-1]) == 4
+
+
+def the_printer_notices_any_damaged_byte_of_a_heavy_band():
+    job = printed(**RAGGED, mixed=1)
+    frames, frame = list(job.frames), job.frames[16]
+    assert zoom_of(frame) == 2
+    for at, old in enumerate(frame):
+        for new in set(range(256)) - {old}:
+            with contextlib.suppress(Damaged):
+                job.receive(frame[:at] + bytes([new]) + frame[at + 1:], 0)
+                raise AssertionError(f"byte {at} passed as {new}")
+    assert job.frames == frames
 
 
 def the_largest_pages_leave_a_moving_sheet_on_time(pool):
@@ -79,9 +140,11 @@ def the_largest_pages_leave_a_moving_sheet_on_time(pool):
     time.sleep(0.5)
     most_bands = pool.submit(printed, **LARGEST, band_rows=1, memory=10**12)
     largest_bands = pool.submit(printed, **LARGEST, band_rows=1024, memory=7_000_000)
+    mixed = pool.submit(printed, **LARGEST | dict(kind="report", link=10**9), band_rows=8, memory=100_000, mixed=1)
     hopeless = Job(ADDRESS, **LARGEST | dict(link=1, memory=100_000))
     assert hopeless.lines == ["ok", "refused reason=link"], hopeless.lines
     assert most_bands.result().dots() == largest_bands.result().dots()
+    assert mixed.result().lines[1] == "notice mixed light=1 heavy=2 heavy_bands=640 reason=link"
     assert moving.result().sheet["scale"] == 1 and moving.result().late == 0
 
 
@@ -122,6 +185,9 @@ try:
         every_encoding_gives_the_same_dots()
         the_printer_notices_any_damaged_byte(threads)
         the_readmes_examples(threads)
+        other_pages_are_answered_as_without_mixed(threads)
+        heavy_bands_are_enlarged_and_cut_off_at_the_edges()
+        the_printer_notices_any_damaged_byte_of_a_heavy_band()
         the_largest_pages_leave_a_moving_sheet_on_time(threads)
         many_printers_each_get_their_own_page(threads)
         a_flood_of_requests_leaves_a_moving_sheet_on_time()
