@@ -64,7 +64,7 @@ pub fn Bitmap.band_count(self, band_rows: RowCount) -> Int {
 // Every band but the last has `band_rows` rows.
 pub fn Bitmap.band(self, band_rows: RowCount, index: Int) -> Band {
   require 0 <= index < @band_count(band_rows)
-  claim result.index == index and result.row_size == @row_size()
+  claim result.index == index and result.row_size == @row_size() and result.zoom == 1
   claim result.rows == min(band_rows, @height - index * band_rows)
   claim appears_at(@dots, result.dots, index * band_rows * @row_size())
 

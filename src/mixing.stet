@@ -11,6 +11,19 @@ const scale_pairs: [(Scale, Scale); 6] = [(1, 2), (1, 4), (1, 8), (2, 4), (2, 8)
 // Returns the best mixed sheet that keeps up with no band coarser than `limit`, if there is one.
 fn best_mix(page: Bitmap, printer: Printer, limit: Scale) -> (Sheet, Mix)? {
   require printer.mixed
+  claim if result is some((mixed, mix)) {
+    mix.heavy <= limit and shows_mix(mixed, mix, page, printer) and suits(mixed, printer)
+  }
+
+  claim every light: Scale {
+    every heavy: Scale {
+      if light < heavy <= limit
+          and has_both_sorts(page, printer)
+          and mix_keeps_up(page, printer, light, heavy) {
+        result is some((_, mix)) and is_no_worse(mix, light, heavy)
+      }
+    }
+  }
 
   are_heavy = List.filled_by(
     page.band_count(printer.band_rows),
@@ -30,6 +43,8 @@ fn best_mix(page: Bitmap, printer: Printer, limit: Scale) -> (Sheet, Mix)? {
 
 // Whether no encoding gets the payload down to a quarter of the raw one.
 fn is_heavy(source: Band) -> Bool {
+  claim result == (4 * smallest_payload(source) > source.rows * source.row_size)
+
   Encoding.all.all(encoding => {
     payload_size = band.encode(source, encoding).size - band.header_size - band.check_size
     4 * payload_size > source.dots.size
@@ -39,13 +54,25 @@ fn is_heavy(source: Band) -> Bool {
 fn at_scales(page: Bitmap, are_heavy: [Bool], printer: Printer, light: Scale, heavy: Scale) -> Sheet
     fails Shortfall {
   require printer.mixed, light < heavy, are_heavy.size == page.band_count(printer.band_rows)
+  proved require every index, it in are_heavy { it == is_heavy_at(page, printer, index) }
+  claim if succeeds {
+    result.scale == light and shows_strips(result, page, printer, heavy) and suits(result, printer)
+  }
 
+  claim if mix_keeps_up(page, printer, light, heavy) { succeeds }
+
+  proof as_many_bands(page.height, printer.band_rows, light)
+  proof as_many_bands(page.height, printer.band_rows, heavy)
   coarser = heavy_bands_of(page.reduced(heavy), are_heavy, printer.band_rows / heavy, heavy / light)
-  if light == 1 {
+  prove are_heavy_strips(coarser, page, printer, light, heavy)
+  mixed = if light == 1 {
     fit(page, coarser, printer, light)
   } else {
     fit(page.reduced(light), coarser, printer, light)
   }
+
+  proof strips_are_shown(mixed, page, coarser, printer, heavy)
+  mixed
 }
 
 // They're cut from the whole reduced page, since a dot's threshold depends on its place in that.
@@ -57,4 +84,13 @@ fn heavy_bands_of(reduced: Bitmap, are_heavy: [Bool], rows: RowCount, zoom: Zoom
   } else {
     none
   })
+}
+
+// Asking for a mixed sheet never gets a page refused, and never makes any band coarser.
+pub proof fn mixing_does_no_harm(page: Bitmap, printer: Printer) {
+  claim if prepare(page, Printer { ..printer, mixed: false }) returns unasked {
+    prepare(page, printer) returns asked and every frame in asked.sheet.frames {
+      band.decode(frame) returns decoded and decoded.zoom * asked.sheet.scale <= unasked.sheet.scale
+    }
+  }
 }

@@ -1,6 +1,6 @@
 // Prepares a page for one printer: it chooses the resolution and each band's encoding, and plans
 // the start.
-part keeping_up, mixing
+part keeping_up, mixing, proofs/sheet
 
 import ./band { Band, Encoding, RowCount, Zoom }
 import ./bitmap { Bitmap, Height, Scale, Width }
@@ -55,7 +55,37 @@ pub data Prepared { sheet: Sheet, notice: Shortfall?, mix: Mix? = none }
 
 // A page that has to be reduced goes as a mixed sheet if the printer takes those, and one keeps up.
 pub fn prepare(page: Bitmap, printer: Printer) -> Prepared fails Shortfall {
-  uniform = at_one_scale(page, printer)
+  spec unmixed = Printer { ..printer, mixed: false }
+
+  // Any page that isn't mixed gets just the answer that it would without asking.
+  claim succeeds == (at_one_scale(page, unmixed) succeeds)
+  claim if fails told { at_one_scale(page, unmixed) fails reason and reason == told }
+  claim if succeeds and result.mix is none { result == at_one_scale(page, unmixed) }
+
+  claim if succeeds and result.mix is some(mix) {
+    printer.mixed
+      and result.notice == some(page_shortfall(page, unmixed, 1))
+      and mix.heavy <= at_one_scale(page, unmixed).sheet.scale
+      and shows_mix(result.sheet, mix, page, printer)
+      and suits(result.sheet, printer)
+  }
+
+  // No pair of scales that's allowed and keeps up is better than the one that's chosen.
+  claim if succeeds and printer.mixed and has_both_sorts(page, printer) {
+    every light: Scale {
+      every heavy: Scale {
+        if light < heavy <= at_one_scale(page, unmixed).sheet.scale
+            and mix_keeps_up(page, printer, light, heavy) {
+          result.mix is some(mix) and is_no_worse(mix, light, heavy)
+        }
+      }
+    }
+  }
+
+  claim never panics
+  claim terminates
+
+  uniform = at_one_scale(page, Printer { ..printer, mixed: false })
   if printer.mixed
       and uniform.sheet.scale > 1
       and best_mix(page, printer, uniform.sheet.scale) is some((mixed, mix)) {
@@ -71,6 +101,7 @@ fn at_one_scale(page: Bitmap, printer: Printer) -> Prepared fails Shortfall {
     shows_page(result.sheet, page) and suits(result.sheet, printer)
   }
 
+  claim if succeeds { result.mix is none }
   claim if succeeds { (result.notice is not none) == (result.sheet.scale > 1) }
   claim every scale: Scale {
     if at_scale(page, printer, scale) succeeds { succeeds and result.sheet.scale <= scale }
@@ -226,7 +257,22 @@ fn encode_page(
       }
     }
   } by {
-    prove every index in 1..loads.size { is_usable(others[index], pace) }
+    prove every index in 0..loads.size {
+      loads[index].size <= pace.room
+        and (index == 0
+          or (loads[index].size <= others[index].size
+            and loads[index].decode_ns <= others[index].decode_ns))
+    } by {
+      best_is_no_heavier(
+        loads[index],
+        others[index],
+        band_at(bitmap, coarser, band_rows, index),
+        printer,
+        pace,
+        preference,
+      )
+    }
+
     schedule.lighter_is_safe(times, loads, others, pace)
   }
 
