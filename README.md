@@ -6,7 +6,8 @@ is buffered to start paper that can't stop.
 It draws a made-up page, and encodes each band as raw rows, runs or changes from the row above. From
 the printer's link speed, memory and decoding costs, it works out the *lead*: the fewest bands that
 the printer has to hold before the sheet can start. A page that can't keep up is sent at a half, a
-quarter or an eighth of the resolution, with a notice.
+quarter or an eighth of the resolution, with a notice. A printer may ask for *mixed* sheets, which
+keep the text sharper than a photo that has to be reduced.
 
 ## Running it
 
@@ -24,7 +25,9 @@ demo/printer.py is a pretend printer, which prints an A4 page in real time and s
     done
     bands: 0 raw, 45 runs, 65 changes; 0 late; memory: 999994 of 1000000 bytes
 
-Add `memory=300000`, and the page comes after `notice reduced scale=2 reason=link`.
+Add `memory=300000`, and the page comes after `notice reduced scale=2 reason=link`. Add
+`mixed=1` too, and only the photo's bands are reduced, after `notice mixed light=1 heavy=2
+heavy_bands=28 reason=link`. The picture is saved at the sheet's scale, with those bands enlarged.
 
 ## The protocol
 Everything but a band is a line of at most 1024 bytes. A request's fields may come in any order, and
@@ -60,12 +63,25 @@ all but `mixed` are required.
 answer is one of these:
 - `sheet …`, whose sizes are in the dots that are sent. Each covers `scale` by `scale` of the
   printer's dots. If that's over 1, `notice reduced scale=N reason=R` comes first.
+- `notice mixed light=L heavy=H heavy_bands=N reason=R` and then `sheet …`, only with `mixed=1`.
 - `refused reason=R`, after which the printer may ask again.
 
 The reason is the first of these that applies: `memory` (a band doesn't fit in any encoding),
 `decoding` (a band after the first takes longer to decode than to print, in each encoding that fits)
 or `link` (a band comes late even if the sheet starts with the memory full). A refusal may also say
 `busy` (the server has no room). Any mistake gets `error …`, and the connection is closed.
+
+**A mixed sheet** takes the place of one that would be reduced to a scale S. A band is *heavy* if, at
+full resolution, its smallest payload in any encoding is over a quarter of its raw payload. The rest
+are *light*.
+- Light bands go at scale L, and the N heavy ones at H, where L < H ≤ S. Of the pairs that keep up,
+  it has the smallest L, and then the smallest H. If none does, or the bands are all of one sort, the
+  answer is the same as with `mixed=0`.
+- The `sheet` line describes the whole page at scale L, and the two decoded bands in memory have that
+  size. A heavy band's frame has a zoom of H ÷ L.
+- A band covers the same strip of paper in the same time at any scale, and has the dots that the whole
+  page has there at that scale. Enlarged, those may reach past the right or bottom edge, where the
+  printer cuts them off. Decoding is charged on the band's own decoded bytes.
 
 **The printer** reports `got N` when band N has arrived and passed its check, and `freed N` when it
 has decoded the band and dropped its frame. Bands count from 0. It decodes band 0 at once, begins
@@ -103,7 +119,7 @@ damage:
   size promises may never come.
 
 ## What's proved
-The numbers are those of the rules in NOTES.md.
+The numbers are those of the rules in NOTES.md. Rules 1 to 4 and 6 cover mixed sheets too.
 
 1. **No band is late on a printer that keeps to its figures.** Every sheet has a safe timetable. The
    feed, which decides what to send next, gives the start only after the printer has confirmed the
@@ -119,19 +135,27 @@ The numbers are those of the rules in NOTES.md.
 3. **Bands stand alone.** A sheet's frames are its bitmap's bands, all of them and in order. The
    reference reader takes each from the stream however that's split, and decodes it exactly from its
    own bytes. In a reduced bitmap, each dot is its own square's share of black against a threshold,
-   so a white square stays white and a black one stays black.
-4. **A frame with any one byte changed is noticed** by the reference reader, even if that's the marker
-   or part of the size. It never passes for a band or a line, and is refused by the time its last
-   byte arrives.
+   so a white square stays white and a black one stays black. In a mixed sheet, each band is its
+   strip of the whole page at the scale for its sort, and its frame's zoom gives that scale.
+4. **A frame with any one byte changed is noticed** by the reference reader, even if that's the marker,
+   the zoom or part of the size. It never passes for a band or a line, and is refused by the time its
+   last byte arrives.
    - Damage to several bytes, and lost or added bytes, aren't covered. Lines have no check.
 5. **A page isn't reduced or refused if it keeps up** with every band in its smallest encoding, or
    with every band in its quickest, out of those that fit and decode in time. It gets the best
-   resolution at which either does, or a better one. A sheet has a notice exactly when it's reduced,
-   and the reason in a notice or a refusal is the one defined above, for full resolution and for an
-   eighth respectively.
+   resolution at which either does, or a better one. A sheet has a notice exactly when it's reduced
+   or mixed, and the reason in a notice or a refusal is the one defined above, for full resolution
+   and for an eighth respectively.
    - Other mixes of encodings aren't tried.
 6. **The start isn't needlessly late.** For a given set of frames, the scheduler finds a safe
    timetable if there is one, and none has a smaller lead.
+7. **`mixed=1` does no harm.** A page that gets a sheet without it gets one with it, in which no band
+   is coarser.
+   - That's about preparing the page. It leaves out `busy`, which depends on the other callers.
+8. **A sheet is mixed whenever it should be,** with the best pair of scales that keeps up in the sense
+   of rule 5, or a better one, and its notice has those scales and the number of heavy bands. It's
+   only mixed if the printer asked and the page has both sorts of band. Any other page is prepared
+   just as with `mixed=0`.
 
 The connection's code sends the notice before the sheet. After the `sheet` line it sends just what
 the feed decides, once each, and gives the feed just the reports that it has read. It gathers small
@@ -141,7 +165,7 @@ page always ends, without a panic, and no line from a printer makes the parser p
 ## What's only tested
 - That a safe timetable asks no more than a printer needs. A model printer, written from the
   protocol above, tries each resolution and each lead on generated figures. The server has to give
-  the same resolution, reason and smallest lead.
+  the same resolution or pair of scales, reason and smallest lead.
 - That the built server keeps time on real sockets, with the pretend printer, even while 300 other
   callers flood it with requests.
 - That the server's time limit never cuts off a started sheet on a printer that keeps to its figures.
@@ -152,5 +176,5 @@ page always ends, without a panic, and no line from a printer makes the parser p
 - That reduced gray keeps its tone, that a thin line across or down doesn't vanish, and how small
   runs get.
 - That the frames follow the format above, by hand-worked cases and the pretend printer's decoder.
-- That the pretend printer notices a damaged byte.
+- That the pretend printer notices a damaged byte, and enlarges heavy bands in the right place.
 - Time limits, the server's memory, shutdown, and many printers at once.
