@@ -38,7 +38,7 @@ pub type FrameError = damaged | malformed
 
 pub fn encode(band: Band, encoding: Encoding) -> List<u8> {
   // Every band decodes exactly from its own frame, in each encoding.
-  claim carries(result, band) and result[1] % 4 == encoding.code
+  claim carries(result, band) and result[1] == 4 * (band.zoom - 1) + encoding.code
   claim header_size + check_size <= result.size <= header_size + check_size + 2 * band.dots.size
 
   payload = payload_of(band, encoding)

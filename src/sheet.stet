@@ -85,6 +85,7 @@ pub fn prepare(page: Bitmap, printer: Printer) -> Prepared fails Shortfall {
   claim never panics
   claim terminates
 
+  // Clearing the flag makes this the very answer that a printer which didn't ask would get.
   uniform = at_one_scale(page, Printer { ..printer, mixed: false })
   if printer.mixed
       and uniform.sheet.scale > 1
@@ -163,6 +164,9 @@ fn fit(bitmap: Bitmap, coarser: [Band?], printer: Printer, scale: Scale) -> Shee
 
 fn band_at(bitmap: Bitmap, coarser: [Band?], band_rows: RowCount, index: Int) -> Band {
   require 0 <= index < bitmap.band_count(band_rows)
+
+  // The claims on a sheet of one scale share this function, and rely on it to give the page's band.
+  claim if coarser.is_empty() { result == bitmap.band(band_rows, index) }
 
   if coarser.get(index) is some(some(coarse)) { coarse } else { bitmap.band(band_rows, index) }
 }
