@@ -91,13 +91,7 @@ fn print_page(edit connection: Connection, page: Page, printer: Printer) {
 
   prepared = computed else fail listener.EndReason.full
   if prepared.notice is some(reason) {
-    change = if prepared.mix is some(mix) {
-      "mixed light={mix.light} heavy={mix.heavy} heavy_bands={mix.heavy_bands}"
-    } else {
-      "reduced scale={prepared.sheet.scale}"
-    }
-
-    send(edit connection, "notice {change} reason={reason.name}\n")
+    send(edit connection, notice_line(prepared.sheet.scale, prepared.mix, reason))
   }
 
   // A slow printer is rightly silent for long stretches, so the limit is on the sheet as a whole.
@@ -111,7 +105,18 @@ fn print_page(edit connection: Connection, page: Page, printer: Printer) {
   connection.evict_when_full = options.evict_when_full
 }
 
+fn notice_line(scale: Scale, mix: Mix?, reason: Shortfall) -> Text {
+  claim is_notice(result.bytes, scale, mix, reason)
+
+  if mix is some(Mix { light, heavy, heavy_bands }) {
+    "notice mixed light={light} heavy={heavy} heavy_bands={heavy_bands} reason={reason.name}\n"
+  } else {
+    "notice reduced scale={scale} reason={reason.name}\n"
+  }
+}
+
 spec fn is_notice(bytes: [u8], scale: Scale, mix: Mix?, reason: Shortfall) -> Bool {
+  opaque
   if mix is some(Mix { light, heavy, heavy_bands }) {
     bytes
       == "notice mixed light={light} heavy={heavy} heavy_bands={heavy_bands} reason={reason.name}\n".bytes
