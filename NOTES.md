@@ -1,7 +1,10 @@
 # Notes
 
 ## Open questions
-None.
+- Is a shorter lead right when the spare bands don't fit? The ticket's lead, the smallest plus
+  `spare`, can be more than the memory holds, and only band 0 is freed before the start. Sending them
+  would break rule 2, waiting for room would never end, and rule 9 forbids refusing or reducing the
+  page. So the printer gets as many as fit, and `lead` says so. No notice says that it got fewer.
 
 ## Rules that must always hold
 These hold for mixed sheets too, whose bands have two scales.
@@ -12,10 +15,15 @@ These hold for mixed sheets too, whose bands have two scales.
 4. A band that was damaged on the way is noticed, and not printed, at its own scale or any other.
 5. My page loses resolution only if it can't keep up in the encodings that are tried, and then I'm
    told.
-6. My sheet doesn't wait for more bands than it needs, in the encodings that were chosen.
+6. My sheet doesn't wait for more bands than it needs, in the encodings that were chosen, and the
+   spare ones that I asked for.
 7. Saying `mixed=1` never makes any part of my page coarser, and never gets it refused.
 8. With `mixed=1`, a page that would be reduced and has both light and heavy bands gets the best
    pair of scales that keeps up, if there is one. Any other page is answered as with `mixed=0`.
+9. Asking for spare bands never changes a frame of my page or its notice, and never gets it refused.
+10. My sheet never starts with fewer bands than with `spare=0`. It gets all the spare ones that I
+    asked for, unless the page ends or my memory is full first.
+11. The `lead` that I'm told is exactly the number of bands that I'm sent before `start`.
 
 ## Other rules
 - An encoding that doesn't fit the printer, or takes longer to decode than a band takes to print,
