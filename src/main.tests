@@ -52,6 +52,18 @@ test "a mistake about mixed closes the connection" with scenarios {
   })
 }
 
+test "a mistake about spare closes the connection" with scenarios {
+  (fields, error) = each(
+    ("spare=-1", "spare is missing or out of range"),
+    ("spare=20481", "spare is missing or out of range"),
+    ("spare=few", "spare is missing or out of range"),
+    ("spare=2 spare=2", "unknown or repeated field"),
+  )
+  with_server(() => {
+    expect send_last("a", hello.replace("\n", " {fields}\n")) == "error {error}\n"
+  })
+}
+
 // The frame of a band of `blank_page`.
 fn blank_frame(index: u16) -> List<u8> {
   band.encode(Band { index, rows: 2, row_size: 10, dots: List.filled(20, u8(0)) }, :runs)

@@ -11,6 +11,7 @@ pub type Memory = Int where 1 <= it <= 1_000_000_000_000
 pub type BandRows = Int where 1 <= it <= max_band_rows
 pub type RowTime = Int where 1 <= it <= ns_per_second
 pub type Cost = Int where 0 <= it <= 10 * ns_per_second
+pub type Spare = Int where 0 <= it <= 20_480
 
 pub data Printer {
   link: LinkSpeed,      // bytes per second
@@ -24,4 +25,5 @@ pub data Printer {
   runs_ns: Cost,        // for each decoded byte of a band of runs
   changes_ns: Cost,     // for each decoded byte of a band of changes
   mixed: Bool = false,  // whether it takes a sheet whose bands have two scales
+  spare: Spare = 0,     // bands to hold at the start, beyond those that it needs
 } where not mixed or band_rows % mixed_rows_step == 0

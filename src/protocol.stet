@@ -2,7 +2,7 @@
 import ./bitmap { Height, Width }
 import ./feed { Report }
 import ./page { Kind, Page }
-import ./printer { BandRows, Cost, LinkSpeed, Memory, Printer, RowTime, mixed_rows_step }
+import ./printer { BandRows, Cost, LinkSpeed, Memory, Printer, RowTime, Spare, mixed_rows_step }
 
 pub type Request = printer(Printer) | page(Page)
 
@@ -79,7 +79,13 @@ fn read_printer(edit fields: Fields) -> Printer {
 
   mixed = fields.flag("mixed")
   if mixed and figures.band_rows % mixed_rows_step != 0 { fail Violation.uneven_bands }
-  Printer { ..figures, mixed }
+  spare: Spare = if fields.find("spare") is none {
+    0
+  } else {
+    fields.number("spare", n => Spare.of(n))
+  }
+
+  Printer { ..figures, mixed, spare }
 }
 
 // A request's `name=value` words, which may come in any order.

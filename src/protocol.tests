@@ -46,6 +46,14 @@ test "mixed=1 needs bands of a multiple of 8 rows" {
   }
 }
 
+test "spare is from 0 to 20480, and 0 if it's left out" {
+  (field, spare) = each(("", 0), ("spare=0", 0), ("spare=4", 4), ("spare=20480", 20_480))
+  expect parse_request("{hello} {field}") is :printer(printer) and printer.spare == spare
+  for wrong in ["spare", "spare=", "spare=-1", "spare=20481", "spare=few", "spare=1.5"] {
+    expect parse_request("{hello} {wrong}") fails :bad_field("spare")
+  }
+}
+
 test "anything else isn't a command" {
   expect parse_request(each("", "  ", "PRINTER", "GET / HTTP/1.1")) fails :unknown_command
   expect parse_request([0xff]) fails :unknown_command
