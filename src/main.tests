@@ -87,6 +87,49 @@ test "a whole page, message by message" with scenarios {
   })
 }
 
+// It has six bands. Without spare ones, the printer of `asking_for` needs a lead of three.
+const longer_page = "page kind=blank width=80 height=12 seed=0\n"
+
+fn asking_for(spare: Int) -> Text {
+  hello.replace("link=1000", "link=6000").replace("\n", " spare={spare}\n")
+}
+
+// The sheet's line for `longer_page`, and its first `sent` frames.
+fn opening(lead: Int, sent: Size) -> List<u8> {
+  header = "sheet width=80 height=12 scale=1 band_rows=2 bands=6 lead={lead}\n"
+  concat([header, List.filled_by(sent, index => blank_frame(u16(index))).join([])])
+}
+
+test "the start waits for the spare bands too" with scenarios {
+  with_server(() => {
+    expect send("a", asking_for(2)) == "ok\n"
+    expect exchange("a", longer_page) == opening(5, 5)
+    expect send("a", "got 0\nfreed 0\ngot 1\ngot 2\ngot 3\n") == ""
+    expect exchange("a", "got 4\n") == concat(["start\n", blank_frame(5)])
+    expect send("a", "freed 1\nfreed 2\nfreed 3\nfreed 4\ngot 5\nfreed 5\n") == "done\n"
+  })
+}
+
+test "the lead is never more than the sheet's bands" with scenarios {
+  (spare, lead) = each((0, 3), (3, 6), (4, 6), (20_480, 6))
+  with_server(() => {
+    expect send("a", asking_for(spare)) == "ok\n"
+    expect exchange("a", longer_page) == opening(lead, lead)
+  })
+}
+
+test "a printer gets only the spare bands that its memory holds, and is told that lead"
+    with scenarios {
+  with_server(() => {
+    // There's room for three frames, so the fourth has to wait for band 0's place.
+    expect send("a", asking_for(each(1, 2, 20_480)).replace("memory=1000", "memory=94")) == "ok\n"
+    expect exchange("a", longer_page) == opening(4, 3)
+    expect send("a", "got 0\ngot 1\ngot 2\n") == ""
+    expect exchange("a", "freed 0\n") == blank_frame(3)
+    expect send("a", "got 3\n") == "start\n"
+  })
+}
+
 test "a page that can't keep up comes at a lower resolution, after a notice" with scenarios {
   with_server(() => {
     expect send("a", hello.replace("memory=1000", "memory=57")) == "ok\n"

@@ -5,7 +5,7 @@
 // room from when it's sent until its band has been decoded.
 must only panic explicitly
 
-import ./printer { Cost, LinkSpeed, ns_per_second }
+import ./printer { Cost, LinkSpeed, Spare, ns_per_second }
 
 pub type FrameSize = Int where 1 <= it <= 1 << 23
 pub type DecodeTime = Int where 0 <= it <= 1 << 58
@@ -123,6 +123,16 @@ pub fn plan(loads: [Load], pace: Pace) -> Timetable fails Shortfall {
   }
 
   best
+}
+
+// Returns a safe timetable whose lead is longer by `spare` bands, or by as many as there are and
+// there's room for. Only band 0 is freed before the start, so a wait for any more would never end.
+pub fn with_spare(times: Timetable, loads: [Load], pace: Pace, spare: Spare) -> Timetable {
+  proved require is_safe(times, loads, pace) and loads.size <= max_bands
+
+  if spare == 0 { return times }
+  lead = min(times.lead + spare, largest_lead(loads, pace.room))
+  predict(loads, pace, lead) else panic("a longer lead never makes a band late")
 }
 
 // Whether no band of `lighter` asks more than in `loads`. Band 0 only has to fit.

@@ -44,3 +44,19 @@ test "the first band is decoded before the start, however long that takes" {
 test "the slowest link can print a page that fits in memory" {
   expect plan(loads_of([1000, 500, 500]), Pace { ..pace, link: 1 }).lead == 3
 }
+
+test "spare bands lengthen the lead, and the rest then arrive sooner" {
+  loads = loads_of([50, 50, 50, 50, 300, 50])
+  times = plan(loads, pace)
+  expect with_spare(times, loads, pace, 0) == times
+  expect with_spare(times, loads, pace, 1)
+    == Timetable { lead: 4, arrived: [0, 0, 0, 0, 300, 350], decoded: [0, 10, 110, 210, 310, 410] }
+  expect with_spare(times, loads, pace, each(3, 4, 20_480)).lead == 6
+}
+
+test "spare bands stop where the room does, which band 0 doesn't count against" {
+  loads = loads_of([80, 80, 80, 80, 1])
+  (room, lead) = each((80, 2), (159, 2), (160, 3), (239, 3), (240, 4), (241, 5))
+  tight = Pace { ..pace, room }
+  expect with_spare(plan(loads, tight), loads, tight, 4).lead == lead
+}

@@ -4,7 +4,7 @@ part keeping_up, mixing, proofs/sheet
 
 import ./band { Band, Encoding, RowCount, Zoom }
 import ./bitmap { Bitmap, Height, Scale, Width }
-import ./printer { Cost, Printer }
+import ./printer { Cost, Printer, Spare }
 import ./schedule { Load, Pace, Shortfall, Timetable }
 
 // A page that's ready to send. Its sizes are in the dots that are sent.
@@ -53,8 +53,22 @@ type Preference = smallest | quickest
 // The notice says why the page couldn't keep up at full resolution.
 pub data Prepared { sheet: Sheet, notice: Shortfall?, mix: Mix? = none }
 
-// A page that has to be reduced goes as a mixed sheet if the printer takes those, and one keeps up.
+// Spare bands are added last, so that they have no say in the scales, the encodings or a refusal.
 pub fn prepare(page: Bitmap, printer: Printer) -> Prepared fails Shortfall {
+  claim never panics
+  claim terminates
+
+  var prepared = choose(page, Printer { ..printer, spare: 0 })
+  prepared.sheet.add_spare(printer.spare)
+  prepared
+}
+
+fn Sheet.add_spare(edit self, spare: Spare) {
+  @times = schedule.with_spare(@times, @loads, @pace, spare)
+}
+
+// A page that has to be reduced goes as a mixed sheet if the printer takes those, and one keeps up.
+fn choose(page: Bitmap, printer: Printer) -> Prepared fails Shortfall {
   spec unmixed = Printer { ..printer, mixed: false }
 
   // Any page that isn't mixed gets just the answer that it would without asking.
