@@ -392,9 +392,10 @@ fn expect_good_print(printout: Printout, printer: Printer, page: Page) {
     expect printout.lines[0].starts_with("notice ") == (printout.scale > 1)
   }
 
-  // With one band fewer, or any number below that, the model would have been late.
+  // Spare bands aside, the model would have been late with one fewer, or any number below that.
   header = printout.lines[printout.lines.size - 3]
-  expect model_printer.smallest_lead(printer, header, printout.frames) == printout.lead
+  expect plain.lead(printer, header, printout.frames) == printout.lead
+  expect printout.sent_before_start == printout.lead
   expect header.starts_with(plain.header(page.draw(), printer, printout.scale))
 }
 
@@ -577,6 +578,51 @@ test "a printer that's slower than it said never overflows on a mixed sheet" wit
   })
 }
 
+// ## Spare bands
+
+// Prints the page with and without the spare bands, and returns both printouts in that order.
+fn expect_only_a_longer_lead(printer: Printer, page: Page) -> (Printout, Printout) {
+  asked = model_printer.print("a", printer, printer, page)
+  unasked = model_printer.print("a", Printer { ..printer, spare: 0 }, printer, page)
+  expect asked.frames == unasked.frames
+  expect asked.lines
+    == unasked.lines.map(line => line.replace("lead={unasked.lead}", "lead={asked.lead}"))
+  expect unasked.lead <= asked.lead <= unasked.lead + printer.spare
+  expect asked.sent_before_start == asked.lead
+  expect asked.late_bands == 0 and asked.peak_memory <= printer.memory
+  (asked, unasked)
+}
+
+fn spare_job(seed: Int, kind: Kind) -> (Page, Printer) {
+  var rng = random.new(seed)
+  (page, printer) = if seed % 2 == 0 { borderline_job(seed, kind) } else { mixed_job(seed, kind) }
+  (page, Printer { ..printer, spare: [1, 2, 3, 5, 8, 20_480][rng.below(6)] })
+}
+
+test "any printer gets the spare bands that fit, and nothing else changes" (seed: Int, kind: Kind)
+    with scenarios {
+  (page, printer) = spare_job(seed, kind)
+  with_server(() => {
+    _ = expect_right_answer("a", page, printer)
+    _ = expect_only_a_longer_lead(printer, page)
+  })
+}
+
+test "each sort of sheet gets its spare bands, until the memory is full" with scenarios {
+  set_time_limit(120s)
+  (memory, mixed, first_line) =
+    each((6000, false, "sheet "), (1000, false, "notice reduced "), (1000, true, "notice mixed "))
+  with_server(() => {
+    for spare in [1, 2, 3, 5, 8, 13, 21, 34, 20_480] {
+      printer = Printer { ..small, memory, mixed, spare }
+      (asked, unasked) = expect_only_a_longer_lead(printer, report)
+      expect_good_print(asked, printer, report)
+      expect asked.lines[0].starts_with(first_line)
+      expect unasked.lead < asked.lead < asked.frames.size
+    }
+  })
+}
+
 // ## A4 pages, with the figures of demo/printer.py
 
 const pretend = Printer {
@@ -682,4 +728,54 @@ test "a mixed sheet may have ragged edges" with scenarios {
     expect printout.bands[16..28].all(it => it.rows == 16 and it.row_size == 63)
     expect printout.bands[43].rows == 27 and printout.bands[43].row_size == 126
   })
+}
+
+const unmixed = Printer { ..pretend, mixed: false }
+const full_a4 = "sheet width=4960 height=7016 scale=1 band_rows=64 bands=110"
+
+// `lines` are those before `start`. Returns the lead that the same connection then gets unasked.
+fn print_a4_with_spare(printer: Printer, lines: Str) -> Int {
+  (asked, unasked) = expect_only_a_longer_lead(printer, a4)
+  expect asked.lines.join("\n") == "{lines}\nstart\ndone"
+  expect unasked.late_bands == 0
+  unasked.lead
+}
+
+test "a sheet has spare bands only if the latest printer line asks for them" with scenarios {
+  set_time_limit(120s)
+  with_server(() => {
+    expect print_a4_with_spare(Printer { ..unmixed, spare: 4 }, "{full_a4} lead=58") == 54
+  })
+}
+
+test "spare bands save a sheet whose link is slower than it said" with scenarios {
+  set_time_limit(120s)
+  slower = Printer { ..unmixed, link: 200_000 }
+  with_server(() => {
+    asked = model_printer.print("a", Printer { ..unmixed, spare: 4 }, slower, a4)
+    unasked = model_printer.print("a", unmixed, slower, a4)
+    expect asked.lines == ["{full_a4} lead=58", "start", "done"] and asked.late_bands == 0
+    expect unasked.late_bands > 0 and unasked.frames == asked.frames
+  })
+}
+
+test "a reduced or a mixed report gets its spare bands too" with scenarios {
+  set_time_limit(120s)
+  with_server(() => {
+    _ = print_a4_with_spare(
+      Printer { ..unmixed, memory: 300_000, spare: 10 },
+      "notice reduced scale=2 reason=link\n"
+        + "sheet width=2480 height=3508 scale=2 band_rows=32 bands=110 lead=11",
+    )
+    _ = print_a4_with_spare(
+      Printer { ..pretend, link: 50_000, memory: 320_000, spare: 2 },
+      "notice mixed light=1 heavy=2 heavy_bands=28 reason=link\n{full_a4} lead=60",
+    )
+  })
+}
+
+test "a printer with room for the whole report may have it all before the start" with scenarios {
+  set_time_limit(120s)
+  roomy = Printer { ..unmixed, memory: 2_000_000, spare: 200 }
+  with_server(() => { _ = print_a4_with_spare(roomy, "{full_a4} lead=110") })
 }

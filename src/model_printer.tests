@@ -14,6 +14,7 @@ pub data Printout {
   frames: List<List<u8>> = [],
   scale: Int = 0,
   lead: Int = 0,
+  sent_before_start: Int = 0,
   bands: List<Band> = [],
   late_bands: Int = 0,
   peak_memory: Int = 0,
@@ -90,6 +91,7 @@ fn description(p: Printer) -> Text {
   "printer link={p.link} round_trip_ns={p.round_trip_ns} memory={p.memory} "
     + "band_rows={p.band_rows} row_ns={p.row_ns} setup_ns={p.setup_ns} read_ns={p.read_ns} "
     + "raw_ns={p.raw_ns} runs_ns={p.runs_ns} changes_ns={p.changes_ns}"
+    + (if p.spare > 0 { " spare={p.spare}" } else { "" })
     + if p.mixed { " mixed=1\n" } else { "\n" }
 }
 
@@ -112,7 +114,11 @@ fn Model.receive(edit self, bytes: [u8]) {
 
 fn Model.receive_line(edit self, line: Str) {
   @printout.lines.push(line)
-  if line == "start" { @started_at = @link_free_at }
+  if line == "start" {
+    @started_at = @link_free_at
+    @printout.sent_before_start = @arrivals.size
+  }
+
   if line.starts_with("sheet ") {
     @printout.scale = field(line, "scale")
     @printout.lead = field(line, "lead")

@@ -65,6 +65,20 @@ pub fn header(page: Bitmap, printer: Printer, scale: Scale) -> Text {
     + "bands={height.ceil_div(band_rows)} lead="
 }
 
+// The smallest lead that the model printer can print with, and then each spare band that fits.
+pub fn lead(printer: Printer, line: Str, frames: [List<u8>]) -> Int? {
+  band_size =
+    model_printer.field(line, "band_rows") * model_printer.field(line, "width").ceil_div(8)
+  var count = try model_printer.smallest_lead(printer, line, frames)
+  for _ in 0..printer.spare {
+    if count == frames.size { break }
+    if 2 * band_size + frames[1..count + 1].sum(frame => frame.size) > printer.memory { break }
+    count += 1
+  }
+
+  count
+}
+
 // The bands of a sheet with these scales for its light and heavy bands, which may be the same.
 pub fn bands(page: Bitmap, printer: Printer, light: Scale, heavy: Scale) -> List<Band> {
   var chosen = cut(page, printer, light)
