@@ -116,8 +116,9 @@ class Job:
 
     def __init__(self, address, **fields):
         self.printer = {name: int(fields.pop(name, value)) for name, value in PRINTER.items()}
-        if "mixed" in fields:
-            self.printer["mixed"] = int(fields.pop("mixed"))
+        for name in "mixed", "spare":
+            if name in fields:
+                self.printer[name] = int(fields.pop(name))
         self.page = PAGE | fields
         self.lines, self.sheet, self.frames, self.arrived_at = [], {}, [], []
         self.got = self.freed = self.late = self.memory = self.peak_memory = 0

@@ -89,6 +89,19 @@ def other_pages_are_answered_as_without_mixed(pool):
         assert (asked.lines, asked.frames) == (unasked.lines, unasked.frames)
 
 
+def spare_bands_change_only_the_lead(pool):
+    leads = {0: 54, 4: 58, 20_480: 67}  # A lead of 68 would take 1,016,082 bytes.
+    unasked = printed()
+    for lead, asked in zip(leads.values(), pool.map(lambda spare: printed(spare=spare), leads)):
+        assert asked.lines == [line.replace("lead=54", f"lead={lead}") for line in unasked.lines], asked.lines
+        assert asked.frames == unasked.frames
+
+
+def the_largest_page_may_all_come_before_the_start():
+    job = printed(**LARGEST, band_rows=1, memory=10**12, spare=20_480)
+    assert job.sheet["lead"] == len(job.frames) == 20_480 and job.arrived_at[-1] <= job.started_at
+
+
 def rows_of(dots, width):
     """Returns each row as a string of bits, with its padding."""
     size = (width + 7) // 8
@@ -186,6 +199,8 @@ try:
         the_printer_notices_any_damaged_byte(threads)
         the_readmes_examples(threads)
         other_pages_are_answered_as_without_mixed(threads)
+        spare_bands_change_only_the_lead(threads)
+        the_largest_page_may_all_come_before_the_start()
         heavy_bands_are_enlarged_and_cut_off_at_the_edges()
         the_printer_notices_any_damaged_byte_of_a_heavy_band()
         the_largest_pages_leave_a_moving_sheet_on_time(threads)
