@@ -55,6 +55,9 @@ pub fn Feed.next(edit self) -> Step {
   claim if old @is_started { @is_started }
   claim identical(self, Feed { ..old self, sent: @sent, held: @held, is_started: @is_started })
 
+  // The lead is exactly the number of bands that go before the start.
+  claim if result is :start { @sent == @lead }
+
   // The timetable relies on this: under moving paper, a band goes as soon as there's room for it.
   claim if old @is_started and old @sent < @loads.size {
     (result is :send(_)) == (bytes_of(@loads, @freed, old @sent + 1) <= @room)

@@ -129,10 +129,19 @@ pub fn plan(loads: [Load], pace: Pace) -> Timetable fails Shortfall {
 // there's room for. Only band 0 is freed before the start, so a wait for any more would never end.
 pub fn with_spare(times: Timetable, loads: [Load], pace: Pace, spare: Spare) -> Timetable {
   proved require is_safe(times, loads, pace) and loads.size <= max_bands
+  claim is_safe(result, loads, pace) and has_spare(result.lead, times.lead, spare, loads, pace)
+  claim if spare == 0 { result == times }
+  claim never panics
 
   if spare == 0 { return times }
   lead = min(times.lead + spare, largest_lead(loads, pace.room))
   predict(loads, pace, lead) else panic("a longer lead never makes a band late")
+}
+
+// Whether `lead` is `spare` more than `needed`, or stops short only for lack of bands or room.
+pub spec fn has_spare(lead: Int, needed: Int, spare: Int, loads: [Load], pace: Pace) -> Bool {
+  needed <= lead <= needed + spare
+    and (lead == needed + spare or lead == loads.size or bytes_of(loads, 1, lead + 1) > pace.room)
 }
 
 // Whether no band of `lighter` asks more than in `loads`. Band 0 only has to fit.

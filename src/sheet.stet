@@ -55,6 +55,14 @@ pub data Prepared { sheet: Sheet, notice: Shortfall?, mix: Mix? = none }
 
 // Spare bands are added last, so that they have no say in the scales, the encodings or a refusal.
 pub fn prepare(page: Bitmap, printer: Printer) -> Prepared fails Shortfall {
+  spec unasked = Printer { ..printer, spare: 0 }
+  claim succeeds == (choose(page, unasked) succeeds)
+  claim if fails told { choose(page, unasked) fails reason and reason == told }
+  claim if succeeds {
+    only_adds_spare(result, choose(page, unasked), printer.spare)
+  }
+
+  claim if succeeds and printer.spare == 0 { result == choose(page, unasked) }
   claim never panics
   claim terminates
 
@@ -65,6 +73,34 @@ pub fn prepare(page: Bitmap, printer: Printer) -> Prepared fails Shortfall {
 
 fn Sheet.add_spare(edit self, spare: Spare) {
   @times = schedule.with_spare(@times, @loads, @pace, spare)
+}
+
+// Whether the two differ in nothing but their timetables, and `asked` has the spare bands that fit.
+spec fn only_adds_spare(asked: Prepared, unasked: Prepared, spare: Spare) -> Bool {
+  (longer, least) = (asked.sheet, unasked.sheet)
+  (asked.notice, asked.mix) == (unasked.notice, unasked.mix)
+    and (longer.width, longer.height) == (least.width, least.height)
+    and (longer.scale, longer.band_rows) == (least.scale, least.band_rows)
+    and longer.frames == least.frames
+    and longer.loads == least.loads
+    and longer.pace == least.pace
+    and schedule.has_spare(longer.times.lead, least.times.lead, spare, least.loads, least.pace)
+}
+
+// Asking for spare bands never gets a page refused, changes a frame or starts a sheet sooner. Nor
+// does it have a sheet wait for more bands than were asked for, or than the printer can hold.
+pub proof fn spare_does_no_harm(page: Bitmap, printer: Printer) {
+  claim if prepare(page, Printer { ..printer, spare: 0 }) returns unasked {
+    prepare(page, printer) returns asked
+      and asked.sheet.frames == unasked.sheet.frames
+      and 0 <= asked.sheet.times.lead - unasked.sheet.times.lead <= printer.spare
+      and memory_at_start(asked.sheet) <= printer.memory
+  }
+}
+
+spec fn memory_at_start(sheet: Sheet) -> Int {
+  2 * sheet.band_rows * ((sheet.width + 7) / 8)
+    + schedule.bytes_of(sheet.loads, 1, sheet.times.lead)
 }
 
 // A page that has to be reduced goes as a mixed sheet if the printer takes those, and one keeps up.

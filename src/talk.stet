@@ -140,6 +140,15 @@ fn send_sheet(edit connection: Connection, prepared: Sheet, start_by: MonotonicT
       and Outbox.add.calls.size == 1 + feed.sent + (if feed.is_started { 1 } else { 0 })
   }
 
+  // The lead in the sheet's line is the number of bands between that line and the start.
+  claim before Outbox.add(_, bytes) {
+    if Outbox.add never called { tells_lead(bytes, prepared.times.lead) }
+  }
+
+  claim before Outbox.add(_, _) {
+    if last Feed.next returned :start { Outbox.add.calls.size == 1 + prepared.times.lead }
+  }
+
   // A busy server gives each connection a small share of its time, and a write for every band
   // would use that up. So it only writes less than a full one when it has nothing more to add.
   claim before Connection.send_while_reading(writer, bytes, _) {
@@ -173,6 +182,9 @@ fn send_sheet(edit connection: Connection, prepared: Sheet, start_by: MonotonicT
 
   var progress = Feed.new(prepared)
   loop {
+    invariant progress.lead == prepared.times.lead
+    invariant progress.is_started or Outbox.add.calls.size == 1 + progress.sent
+
     match progress.next() {
       :send(band) => {
         output.add(prepared.frames[band])
@@ -197,6 +209,8 @@ fn send_sheet(edit connection: Connection, prepared: Sheet, start_by: MonotonicT
     }
   }
 }
+
+spec fn tells_lead(line: [u8], lead: Size) -> Bool { line.ends_with(" lead={lead}\n") }
 
 spec fn is_flushed() -> Bool {
   after Outbox.add(_, _) returned _ { Outbox.flush returned _ }
