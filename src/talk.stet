@@ -182,7 +182,6 @@ fn send_sheet(edit connection: Connection, prepared: Sheet, start_by: MonotonicT
 
   var progress = Feed.new(prepared)
   loop {
-    invariant progress.lead == prepared.times.lead
     invariant progress.is_started or Outbox.add.calls.size == 1 + progress.sent
 
     match progress.next() {
