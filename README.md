@@ -7,7 +7,7 @@ It draws a made-up page, and encodes each band as raw rows, runs or changes from
 the printer's link speed, memory and decoding costs, it works out the *lead*: the fewest bands that
 the printer has to hold before the sheet can start. A page that can't keep up is sent at a half, a
 quarter or an eighth of the resolution, with a notice. A printer may ask for *mixed* sheets, which
-keep the text sharper than a photo that has to be reduced.
+keep the text sharper than a photo that has to be reduced, and for *spare* bands on top of the lead.
 
 ## Running it
 
@@ -29,9 +29,12 @@ Add `memory=300000`, and the page comes after `notice reduced scale=2 reason=lin
 `mixed=1` too, and only the photo's bands are reduced, after `notice mixed light=1 heavy=2
 heavy_bands=28 reason=link`. The picture is saved at the sheet's scale, with those bands enlarged.
 
+Add just `spare=4`, and the lead is 58. No band is then late even if the link carries only 200,000
+bytes a second, of the 250,000 that the printer said.
+
 ## The protocol
 Everything but a band is a line of at most 1024 bytes. A request's fields may come in any order, and
-all but `mixed` are required.
+all but `mixed` and `spare` are required.
 
     printer link=6000 round_trip_ns=0 memory=1000 …    →
                                                        ←  ok
@@ -57,6 +60,7 @@ all but `mixed` are required.
 | `read_ns` | decoding cost for each byte of a frame | 0 to 10^10 |
 | `raw_ns`, `runs_ns`, `changes_ns` | decoding cost for each decoded byte, by encoding | 0 to 10^10 |
 | `mixed` | 1 to take mixed sheets, which needs `band_rows` to be a multiple of 8. Left out, it's 0, whatever an earlier line said | 0 or 1 |
+| `spare` | bands to hold at the start, beyond those that the sheet needs. Left out, it's 0, whatever an earlier line said | 0 to 20480 |
 
 **`page`** has a `kind` (`blank`, `text`, `photo`, `report` or `noise`), a `width` up to 16384, a
 `height` up to 20480 and a `seed`. Send it only once the previous sheet has finished printing. The
@@ -82,6 +86,15 @@ are *light*.
 - A band covers the same strip of paper in the same time at any scale, and has the dots that the whole
   page has there at that scale. Enlarged, those may reach past the right or bottom edge, where the
   printer cuts them off. Decoding is charged on the band's own decoded bytes.
+
+**The lead** in the `sheet` line is exactly the number of bands that come before `start`, which is
+sent once the printer has reported `got` for each, and `freed 0`. The last of them may have to wait
+for band 0's memory.
+- It's the fewest bands that are safe, plus `spare`, for full, reduced and mixed sheets alike.
+- It's never more than the sheet's bands, or than the memory holds once band 0 is freed. A printer
+  that asks for more gets as many as there are and as fit, with no notice. For the A4 page above,
+  that's a lead of 67.
+- The scales, the frames, and any notice or refusal are chosen as with `spare=0`.
 
 **The printer** reports `got N` when band N has arrived and passed its check, and `freed N` when it
 has decoded the band and dropped its frame. Bands count from 0. It decodes band 0 at once, begins
@@ -119,7 +132,8 @@ damage:
   size promises may never come.
 
 ## What's proved
-The numbers are those of the rules in NOTES.md. Rules 1 to 4 and 6 cover mixed sheets too.
+The numbers are those of the rules in NOTES.md. Rules 1 to 4, 6 and 9 to 11 cover mixed sheets too,
+and all of them hold with spare bands.
 
 1. **No band is late on a printer that keeps to its figures.** Every sheet has a safe timetable. The
    feed, which decides what to send next, gives the start only after the printer has confirmed the
@@ -148,7 +162,8 @@ The numbers are those of the rules in NOTES.md. Rules 1 to 4 and 6 cover mixed s
    and for an eighth respectively.
    - Other mixes of encodings aren't tried.
 6. **The start isn't needlessly late.** For a given set of frames, the scheduler finds a safe
-   timetable if there is one, and none has a smaller lead.
+   timetable if there is one, and none has a smaller lead. Only the spare bands of rule 10 are added
+   to that.
 7. **`mixed=1` does no harm.** A page that gets a sheet without it gets one with it, in which no band
    is coarser.
    - That's about preparing the page. It leaves out `busy`, which depends on the other callers.
@@ -156,6 +171,13 @@ The numbers are those of the rules in NOTES.md. Rules 1 to 4 and 6 cover mixed s
    of rule 5, or a better one, and its notice has those scales and the number of heavy bands. It's
    only mixed if the printer asked and the page has both sorts of band. Any other page is prepared
    just as with `mixed=0`.
+9. **`spare` changes only when the sheet starts.** A page gets the same frames, sizes and notice as
+   with `spare=0`, or the same refusal.
+   - Like rule 7, that leaves out `busy`.
+10. **The lead is that of `spare=0` plus the spare bands,** and no more. It only falls short of that
+    if it's the whole page or the next band wouldn't fit, and it's never below that of `spare=0`.
+    - How much slower than its figures a printer may then run isn't proved.
+11. **The `sheet` line's `lead` is the number of bands between that line and `start`.**
 
 The connection's code sends the notice before the sheet. After the `sheet` line it sends just what
 the feed decides, once each, and gives the feed just the reports that it has read. It gathers small
@@ -165,12 +187,13 @@ page always ends, without a panic, and no line from a printer makes the parser p
 ## What's only tested
 - That a safe timetable asks no more than a printer needs. A model printer, written from the
   protocol above, tries each resolution and each lead on generated figures. The server has to give
-  the same resolution or pair of scales, reason and smallest lead.
+  the same resolution or pair of scales, reason and lead.
+- That 4 spare bands save the A4 page on a link that's a fifth slower, on that model printer.
 - That the built server keeps time on real sockets, with the pretend printer, even while 300 other
   callers flood it with requests.
 - That the server's time limit never cuts off a started sheet on a printer that keeps to its figures.
 - That requests and reports are parsed into the right values, that the page that's prepared is the
-  one that was asked for, and what the `sheet` and `refused` lines say.
+  one that was asked for, and what the `sheet` and `refused` lines say, apart from `lead`.
 - How pages are drawn. Drawing keeps its run-time checks, and a failed one would end just that
   connection, before any of its sheet is sent.
 - That reduced gray keeps its tone, that a thin line across or down doesn't vanish, and how small
