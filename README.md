@@ -132,68 +132,71 @@ damage:
   size promises may never come.
 
 ## What's proved
-The numbers are those of the rules in NOTES.md. Rules 1 to 4, 6 and 9 to 11 cover mixed sheets too,
-and all of them hold with spare bands.
+The numbers are those of the rules in NOTES.md. They cover mixed sheets and spare bands too.
 
-1. **No band is late on a printer that keeps to its figures.** Every sheet has a safe timetable. The
-   feed, which decides what to send next, gives the start only after the printer has confirmed the
-   lead and decoded band 0. src/timing.stet runs that feed beside a link and a printer that may act
-   in any order, and at any speed within the figures. Each band is decoded before the paper reaches
-   it, and the two sides never both wait.
-   - That assumes that the server keeps up. Its delay in answering a report counts as part of
+The rules are about the answer that's worked out for a page, and what's sent if that's a sheet. They
+don't promise that it's delivered: any page may be refused as `busy`, and a shutdown may cut a sheet
+off. Reading the request is only tested, and so is the text of the `sheet` and `refused` lines, apart
+from `lead`.
+
+1. **No band is late on a printer that keeps to its figures.** `start` comes only after the printer
+   has confirmed the lead and decoded band 0. Each later band is decoded before the paper reaches it,
+   and the two sides never both wait. That's proved for a model of the link and the printer
+   (src/timing.stet), which may act in any order, and at any speed within the figures.
+   - It assumes that the server keeps up. Its delay in answering a report counts as part of
      `round_trip_ns`, but no figure covers a pause between two of its writes.
-   - It also assumes that the connection stays open. Nothing measures the figures, so a printer
-     that's slower than it said can spoil its sheet.
-2. **Memory never overflows.** The frames that the feed has released, less those that the printer has
+   - Nothing measures the figures, so a printer that's slower than it said can spoil its sheet, even
+     with spare bands.
+2. **Memory never overflows.** The frames that have been sent, less those that the printer has
    reported freed, always fit beside two decoded bands. That holds however slow the printer is.
-3. **Bands stand alone.** A sheet's frames are its bitmap's bands, all of them and in order. The
-   reference reader takes each from the stream however that's split, and decodes it exactly from its
-   own bytes. In a reduced bitmap, each dot is its own square's share of black against a threshold,
-   so a white square stays white and a black one stays black. In a mixed sheet, each band is its
-   strip of the whole page at the scale for its sort, and its frame's zoom gives that scale.
+3. **Bands stand alone.** A sheet's frames are the page's bands, all of them and in order. The
+   reference reader (src/band_stream.stet) decodes each exactly from its own bytes, in whatever
+   pieces they arrive. In a reduced page, each dot is its own square's share of black against a
+   threshold, so a white square stays white and a black one stays black. In a mixed sheet, each band
+   is its strip of the whole page at the light or the heavy scale, and its frame's zoom says which.
+   - Reading the lines between the frames is only tested.
 4. **A frame with any one byte changed is noticed** by the reference reader, even if that's the marker,
    the zoom or part of the size. It never passes for a band or a line, and is refused by the time its
    last byte arrives.
    - Damage to several bytes, and lost or added bytes, aren't covered. Lines have no check.
-5. **A page isn't reduced or refused if it keeps up** with every band in its smallest encoding, or
-   with every band in its quickest, out of those that fit and decode in time. It gets the best
-   resolution at which either does, or a better one. A sheet has a notice exactly when it's reduced
-   or mixed, and the reason in a notice or a refusal is the one defined above, for full resolution
-   and for an eighth respectively.
+5. **A page gets the best resolution that keeps up,** or a better one. Here a page *keeps up* if no
+   band would be late with all of them in their smallest encodings, or with all in their quickest, out
+   of those that fit and decode in time. A sheet comes after a notice exactly when it's reduced or
+   mixed. A notice's reason is the one defined above for full resolution, and the reason that's worked
+   out for a refusal is the one for an eighth.
    - Other mixes of encodings aren't tried.
-6. **The start isn't needlessly late.** For a given set of frames, the scheduler finds a safe
-   timetable if there is one, and none has a smaller lead. Only the spare bands of rule 10 are added
-   to that.
+6. **The scheduler finds the smallest safe lead** for a given set of frames, if there is one.
+   - That the sheet then uses that lead, and so doesn't start needlessly late, is only tested.
 7. **`mixed=1` does no harm.** A page that gets a sheet without it gets one with it, in which no band
    is coarser.
-   - That's about preparing the page. It leaves out `busy`, which depends on the other callers.
 8. **A sheet is mixed whenever it should be,** with the best pair of scales that keeps up in the sense
    of rule 5, or a better one, and its notice has those scales and the number of heavy bands. It's
-   only mixed if the printer asked and the page has both sorts of band. Any other page is prepared
-   just as with `mixed=0`.
+   only mixed if the printer asked and the page has both light and heavy bands. Any other page gets
+   the same answer as with `mixed=0`.
 9. **`spare` changes only when the sheet starts.** A page gets the same frames, sizes and notice as
    with `spare=0`, or the same refusal.
-   - Like rule 7, that leaves out `busy`.
 10. **The lead is that of `spare=0` plus the spare bands,** and no more. It only falls short of that
     if it's the whole page or the next band wouldn't fit, and it's never below that of `spare=0`.
-    - How much slower than its figures a printer may then run isn't proved.
 11. **The `sheet` line's `lead` is the number of bands between that line and `start`.**
 
-The connection's code sends the notice before the sheet. After the `sheet` line it sends just what
-the feed decides, once each, and gives the feed just the reports that it has read. It gathers small
-frames into few writes, but holds nothing back while it waits for the printer. Preparing a drawn
-page always ends, without a panic, and no line from a printer makes the parser panic.
+During a sheet, no band is skipped or sent twice, and the server acts on just the reports that it has
+read. Working out the answer for a drawn page always ends, without a panic, and no line from a
+printer makes the parser panic.
 
 ## What's only tested
-- That a safe timetable asks no more than a printer needs. A model printer, written from the
+- That the server is no more cautious than a printer needs. A model printer, written from the
   protocol above, tries each resolution and each lead on generated figures. The server has to give
   the same resolution or pair of scales, reason and lead.
+- That a sheet which has been worked out is then sent.
+- That no frame is held back while the server waits for the printer. Small frames are gathered into
+  few writes. They're proved to go out before each read unless a whole report has already arrived,
+  but the check for that report isn't proved.
 - That 4 spare bands save the A4 page on a link that's a fifth slower, on that model printer.
 - That the built server keeps time on real sockets, with the pretend printer, even while 300 other
   callers flood it with requests.
 - That the server's time limit never cuts off a started sheet on a printer that keeps to its figures.
-- That requests and reports are parsed into the right values, that the page that's prepared is the
-  one that was asked for, and what the `sheet` and `refused` lines say, apart from `lead`.
+- That requests and reports are parsed into the right values, and that the answer is for the page
+  that was asked for and the latest `printer` line.
 - How pages are drawn. Drawing keeps its run-time checks, and a failed one would end just that
   connection, before any of its sheet is sent.
 - That reduced gray keeps its tone, that a thin line across or down doesn't vanish, and how small
