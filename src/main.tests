@@ -2,7 +2,7 @@
 import random
 import sim
 import tasks
-import server/scenarios { checkpoint, close, send_sigterm, wait, write_bytes }
+import server/scenarios { HostProcess, checkpoint, close, send_sigterm, wait, write_bytes }
 import ./band { Band }
 import ./model_printer { Printout }
 import ./page { Kind, Page }
@@ -330,22 +330,30 @@ test "a shutdown finishes a moving sheet, and starts no other" with scenarios {
   })
 }
 
-test "a shutdown gives a moving sheet about 30 s" with scenarios {
-  with_server(() => {
+// For a shutdown that may take longer than the 30 s after which `send_sigterm` kills the server.
+fn with_process(scenario: fn(HostProcess)) {
+  scenarios.run(main, autostart: false, () => {
+    server = scenarios.start_command("--listen 127.0.0.1:8090 --page-mib 1")
+    scenarios.wait_for(1s, () => server.stdout().starts_with("listening on "))
+    scenario(server)
+  })
+}
+
+test "a shutdown leaves a moving sheet its usual time limit" with scenarios {
+  with_process(server => {
+    // Each has a little over 60 s.
     for name in ["slow", "too slow"] {
       buffer_blank_page(name)
       expect send(name, "got 1\n").starts_with("start\n")
     }
 
-    _ = tasks.all(
-      () => send_sigterm(),
-      () => {
-        wait(25s)
-        expect send_last("slow", "freed 1\ngot 2\nfreed 2\n").starts_with("done\n")
-        wait(6s)
-        expect not send_last("too slow", "").contains("done")
-      },
-    )
+    server.signal(each(:term, :int))
+    wait(50s)
+    expect send_last("slow", "freed 1\ngot 2\nfreed 2\n") == "done\nerror shutting down\n"
+    expect server.exit_code() is none
+    wait(15s)
+    expect send_last("too slow", "") == ""
+    expect server.exit_code() == some(0)
   })
 }
 
