@@ -24,6 +24,7 @@ These hold for mixed sheets too, whose bands have two scales.
 10. My sheet never starts with fewer bands than with `spare=0`. It gets all the spare ones that I
     asked for, unless the page ends or my memory is full first.
 11. The `lead` that I'm told is exactly the number of bands that I'm sent before `start`.
+12. Once my sheet has started, an orderly shutdown never cuts it off.
 
 ## Other rules
 - An encoding that doesn't fit the printer, or takes longer to decode than a band takes to print,
@@ -47,8 +48,7 @@ These hold for mixed sheets too, whose bands have two scales.
 - A printer is dropped if it's silent for 60 s between pages. It's also dropped if its sheet takes
   60 s more than twice the time for all its sending, round trips, decoding and printing. If
   buffering has left too little of that limit to print in, it's dropped before the start.
-- After SIGTERM no sheet is started, and moving sheets have about 30 s to finish. One that needs
-  longer is spoiled.
+- Only SIGTERM and SIGINT begin an orderly shutdown. SIGHUP ends the server at once.
 - The server is for a trusted network. There's no sign-in and no cap on a sheet's time, so callers
   that claim to be very slow can hold all of its memory for days, while other pages are `busy`.
 - The plan has no margin for a busy server. `round_trip_ns` covers its delay in answering a report,

@@ -16,6 +16,10 @@ keep the text sharper than a photo that has to be reduced, and for *spare* bands
 
 `--page-mib` is the server's memory for pages in progress (1024 by default). There's no sign-in.
 
+After SIGTERM or SIGINT, no sheet starts. One that has started is fed to `done`, within its usual time
+limit, and every other caller is closed within 30 s. The server exits with 0 when they're all gone, so
+have a service manager wait for as long as your slowest sheet. A second SIGINT ends it at once.
+
 demo/printer.py is a pretend printer, which prints an A4 page in real time and saves the picture:
 
     $ python3 demo/printer.py 127.0.0.1:9100 tmp/page.pbm
@@ -135,9 +139,9 @@ damage:
 The numbers are those of the rules in NOTES.md. They cover mixed sheets and spare bands too.
 
 The rules are about the answer that's worked out for a page, and what's sent if that's a sheet. They
-don't promise that it's delivered: any page may be refused as `busy`, and a shutdown may cut a sheet
-off. Reading the request is only tested, and so is the text of the `sheet` and `refused` lines, apart
-from `lead`.
+don't promise that it's delivered: any page may be refused as `busy`, and a shutdown may keep a
+sheet from starting. Reading the request is only tested, and so is the text of the `sheet` and
+`refused` lines, apart from `lead`.
 
 1. **No band is late on a printer that keeps to its figures.** `start` comes only after the printer
    has confirmed the lead and decoded band 0. Each later band is decoded before the paper reaches it,
@@ -203,4 +207,5 @@ printer makes the parser panic.
   runs get.
 - That the frames follow the format above, by hand-worked cases and the pretend printer's decoder.
 - That the pretend printer notices a damaged byte, and enlarges heavy bands in the right place.
-- Time limits, the server's memory, shutdown, and many printers at once.
+- That a shutdown lets a started sheet finish (rule 12), and closes every other caller in time.
+- Time limits, the server's memory, and many printers at once.

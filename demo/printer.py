@@ -133,16 +133,19 @@ class Job:
     def say(self, line):
         self.socket.sendall(f"{line}\n".encode())
 
+    def has_ended(self):
+        return self.lines and self.lines[-1].startswith(("done", "refused", "error"))
+
     def run(self):
         unread = bytearray()
-        while not (self.lines and self.lines[-1].startswith(("done", "refused", "error"))):
+        while not self.has_ended():
             if select.select([self.socket], [], [], self.report())[0]:
                 data = self.socket.recv(1 << 20)
                 if not data:
                     raise ConnectionError("the server hung up")
                 unread += data
                 now = time.monotonic_ns()
-                while size := self.receive(unread, now):
+                while not self.has_ended() and (size := self.receive(unread, now)):
                     del unread[:size]
 
     def receive(self, unread, now):

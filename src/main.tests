@@ -223,7 +223,7 @@ test "a printer that drags its sheet out is dropped" with scenarios {
   })
 }
 
-type Outcome = printed | not_started | spoiled
+type Outcome = printed | printed_and_shut_down | not_started | spoiled
 
 // The printer has room for one frame. It stalls before its first report, and then keeps to its
 // figures in the scene's own time.
@@ -241,7 +241,11 @@ fn print_after_stall(stall: Duration, bands: Int, band_time: Duration) -> Outcom
     reply = send("a", "got {band}\nfreed {band}\n")
   }
 
-  if reply == "done\n" { :printed } else { :spoiled }
+  match reply {
+    "done\n" => :printed
+    "done\nerror shutting down\n" => :printed_and_shut_down
+    else => :spoiled
+  }
 }
 
 test "a sheet isn't started when its time is about to run out" with scenarios {
@@ -257,7 +261,7 @@ test "a sheet that's started is finished, however long it took to buffer" (seed:
   stall = rng.below((70s + print_time * 2).ms()) * 1ms
   with_server(() => {
     outcome = print_after_stall(stall, bands, band_time)
-    expect outcome != :spoiled
+    expect outcome is :printed | :not_started
 
     // A stall is only held against it once there's no time left to print.
     if stall < 59s + print_time { expect outcome == :printed }
@@ -375,7 +379,7 @@ test "a sheet is finished if it started before the signal, and otherwise never s
     )
 
     expect outcome != :spoiled
-    if signal_after > stall + 1s { expect outcome == :printed }
+    if signal_after > stall + 1s { expect outcome != :not_started }
     if signal_after < stall { expect outcome == :not_started }
     expect server.wait_for_exit(1s) == some(0)
   })

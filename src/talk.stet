@@ -22,7 +22,7 @@ const report_bytes_per_band = 32
 const queue_timeout = 30s
 
 pub const options: listener.Options = listener.Options {
-  shutdown_timeout: 30s,  // for moving sheets to finish
+  shutdown_timeout: 30s,  // for every caller whose sheet isn't moving
   files_per_connection: 0,
   limits: tasks.Limits { cpu: :per_slice(2m) },  // The largest page takes several seconds.
 }
@@ -97,10 +97,10 @@ fn print_page(edit connection: Connection, page: Page, printer: Printer) {
   // A slow printer is rightly silent for long stretches, so the limit is on the sheet as a whole.
   // It also has to keep its place, since hanging up on it would spoil a sheet.
   time_limit = 60s + prepared.longest_time() * 2
-  start_by = Clock.monotonic() + time_limit - prepared.sheet.moving_time()
+  deadline = Clock.monotonic() + time_limit
   (connection.read_timeout, connection.write_timeout) = (time_limit, time_limit)
   connection.evict_when_full = :never
-  tasks.limit_waits(time_limit, () => send_sheet(edit connection, prepared.sheet, start_by))
+  tasks.limit_waits(time_limit, () => send_sheet(edit connection, prepared.sheet, deadline))
   (connection.read_timeout, connection.write_timeout) = (none, none)
   connection.evict_when_full = options.evict_when_full
 }
@@ -125,7 +125,7 @@ spec fn is_notice(bytes: [u8], scale: Scale, mix: Mix?, reason: Shortfall) -> Bo
   }
 }
 
-fn send_sheet(edit connection: Connection, prepared: Sheet, start_by: MonotonicTime) {
+fn send_sheet(edit connection: Connection, prepared: Sheet, deadline: MonotonicTime) {
   // After the sheet's line, it sends just what the feed decides, once each and before it asks
   // again. It all goes through one outbox.
   claim Outbox.new.calls.size <= 1
@@ -181,19 +181,36 @@ fn send_sheet(edit connection: Connection, prepared: Sheet, start_by: MonotonicT
   output.add("sheet {size} {bands}\n")
 
   var progress = Feed.new(prepared)
+  send_bands(edit connection, edit output, edit progress, prepared)
+
+  time_left = deadline - Clock.monotonic()
+  if listener.is_stopping() { fail listener.EndReason.draining }
+  if time_left < prepared.moving_time() { fail listener.EndReason.idle }
+
+  // Paper can't stop, so from here on a shutdown has to wait.
+  tasks.uncanceled(time_left, () => {
+    output.add("start\n")
+    send_bands(edit connection, edit output, edit progress, prepared)
+    output.add("done\n")
+    output.flush(edit connection)
+  })
+}
+
+// Follows the feed until it's time to say `start`, or after that `done`.
+fn send_bands(
+  edit connection: Connection,
+  edit output: Outbox,
+  edit progress: Feed,
+  prepared: Sheet,
+) {
   loop {
-    invariant progress.is_started or Outbox.add.calls.size == 1 + progress.sent
+    invariant progress.is_started == old progress.is_started
+    invariant Outbox.add.calls.size == progress.sent - old progress.sent
 
     match progress.next() {
       :send(band) => {
         output.add(prepared.frames[band])
         if output.is_full() { output.flush(edit connection) }
-      }
-      :start => {
-        // A server that's about to hang up can't promise the rest of the bands.
-        if listener.is_stopping() { fail listener.EndReason.draining }
-        if Clock.monotonic() > start_by { fail listener.EndReason.idle }
-        output.add("start\n")
       }
       :listen => {
         if not has_line(connection) { output.flush(edit connection) }
@@ -201,10 +218,7 @@ fn send_sheet(edit connection: Connection, prepared: Sheet, start_by: MonotonicT
         report = protocol.parse_report(line) else fail Violation.bad_report
         progress.hear(report) catch _ { fail Violation.bad_report }
       }
-      :finish => {
-        output.add("done\n")
-        return output.flush(edit connection)
-      }
+      :start | :finish => return
     }
   }
 }

@@ -66,6 +66,15 @@ def the_printer_notices_any_damaged_byte(pool):
                     served.result()
 
 
+def the_printer_keeps_its_page_if_a_shutdown_follows_done(pool):
+    fields = INSTANT | dict(kind="blank", width=32, height=2)
+    job = printed(**fields)
+    lines = [f"{line}\n".encode() for line in job.lines + ["error shutting down"]]
+    with socket.create_server(("127.0.0.1", 0)) as listener:
+        pool.submit(replay, listener, b"".join(lines[:2] + job.frames + lines[2:]))
+        assert Job(listener.getsockname(), **fields).lines == job.lines
+
+
 def the_readmes_examples(pool):
     examples = [{}, dict(memory=300_000), dict(memory=300_000, mixed=1)]
     full, reduced, mixed = pool.map(lambda fields: printed(**fields), examples)
@@ -197,6 +206,7 @@ try:
     with ThreadPoolExecutor(100) as threads:
         every_encoding_gives_the_same_dots()
         the_printer_notices_any_damaged_byte(threads)
+        the_printer_keeps_its_page_if_a_shutdown_follows_done(threads)
         the_readmes_examples(threads)
         other_pages_are_answered_as_without_mixed(threads)
         spare_bands_change_only_the_lead(threads)
