@@ -1,0 +1,89 @@
+#!/usr/bin/env python3
+"""Records the built server's answers, and gives them to the pretend printer as a faulty relay would."""
+import contextlib
+import socket
+import subprocess
+import sys
+from concurrent.futures import ThreadPoolExecutor
+from pathlib import Path
+
+sys.dont_write_bytecode = True
+from harness import serving
+import printer
+from printer import Job
+
+SMALL = dict(kind="noise", width=80, height=8, band_rows=2, spare=9)
+
+
+class Recording:
+    """A page that was printed. `opening` is its lines before the first frame."""
+
+    def __init__(self, address, fields):
+        job = Job(address, **fields)
+        assert job.lines[-2:] == ["start", "done"], job.lines
+        self.fields, self.opening, self.frames, self.dots = fields, job.lines[:-2], job.frames, job.dots()
+
+    def messages(self, order):
+        return self.opening + [self.frames[band] for band in order] + ["start", "done"]
+
+
+def relay(listener, messages):
+    """Sends nothing after a frame until it's reported. Returns the `got` lines that came."""
+    gots = []
+    with listener.accept()[0] as connection, contextlib.suppress(ConnectionError):
+        connection.settimeout(10)
+        connection.setsockopt(socket.IPPROTO_TCP, socket.TCP_NODELAY, 1)
+        reports = (line.rstrip() for line in connection.makefile() if line.startswith("got "))
+        for message in messages:
+            if isinstance(message, str):
+                connection.sendall(f"{message}\n".encode())
+            else:
+                connection.sendall(message)
+                if not (got := next(reports, None)):
+                    break
+                gots.append(got)
+        gots.extend(reports)
+    return gots
+
+
+def relayed(messages, run):
+    """Calls `run` with a relay's address, and returns its result and the number of bands it got."""
+    with socket.create_server(("127.0.0.1", 0)) as listener, ThreadPoolExecutor(1) as pool:
+        listener.settimeout(10)
+        served = pool.submit(relay, listener, messages)
+        outcome, gots = run(listener.getsockname()), served.result()
+    assert gots == [f"got {band}" for band in range(len(gots))], gots
+    return outcome, len(gots)
+
+
+def run_command(recording, messages):
+    """Returns the command's result, the picture that it saved, if any, and the bands that it got."""
+    picture = Path("page.pbm")
+    picture.unlink(missing_ok=True)
+    words = [f"{name}={value}" for name, value in recording.fields.items()]
+    result, got = relayed(messages, lambda address: subprocess.run(
+        [sys.executable, printer.__file__, "%s:%d" % address, picture, *words], capture_output=True))
+    return result, picture.read_bytes() if picture.exists() else None, got
+
+
+def expect_command_prints(recording):
+    result, picture, got = run_command(recording, recording.messages(range(len(recording.frames))))
+    assert (result.returncode, got) == (0, len(recording.frames)) and picture.endswith(recording.dots), result
+
+
+def expect_command_finds_damage(recording, messages, after_bands):
+    result, picture, got = run_command(recording, messages)
+    assert result.returncode != 0 and result.stderr.startswith(b"damaged: "), result
+    assert (picture, got) == (None, after_bands), (messages, got)
+
+
+def frames_out_of_order_are_damage(small):
+    assert small.opening == ["ok", "sheet width=80 height=8 scale=1 band_rows=2 bands=4 lead=4"]
+    expect_command_prints(small)
+    for order, in_place in ([0, 2, 1, 3], 1), ([0, 1, 1, 3], 2), ([0, 2, 3], 1):
+        expect_command_finds_damage(small, small.messages(order), in_place)
+
+
+with serving() as (_, server):
+    small_page = Recording(server, SMALL)
+frames_out_of_order_are_damage(small_page)
