@@ -48,21 +48,28 @@ def replay(listener, stream):
             pass
 
 
+# A damaged byte has to be found by the frame's own tests, and not by where the frame came.
+BYTE_FAULTS = ["this is neither a line nor a band", "a band's payload doesn't match its size", "a band failed its check"]
+
+
 def the_printer_notices_any_damaged_byte(pool):
     with socket.create_server(("127.0.0.1", 0)) as listener:
         listener.settimeout(10)
         for name in ENCODINGS:
             fields = INSTANT | {f"{other}_ns": 10**6 for other in ENCODINGS if other != name}
-            job = printed(**fields, kind="blank", width=32, height=2)
+            fields |= dict(kind="blank", width=32, height=2)
+            job = printed(**fields)
             lines, [frame] = "".join(f"{line}\n" for line in job.lines[:2]).encode(), job.frames
+            pool.submit(replay, listener, lines + frame + b"start\ndone\n")
+            assert Job(listener.getsockname(), **fields).frames == [frame]
             for at, old in enumerate(frame):
                 for new in {old ^ 1, old ^ 2, old ^ 0x80, ord("\n"), ord("s")} - {old}:
                     served = pool.submit(replay, listener, lines + frame[:at] + bytes([new]) + frame[at + 1:])
                     try:
-                        outcome = Job(listener.getsockname()).lines
+                        outcome = Job(listener.getsockname(), **fields).lines
                     except (Damaged, ConnectionError) as error:
                         outcome = error
-                    assert isinstance(outcome, Damaged), (name, at, new, outcome)
+                    assert isinstance(outcome, Damaged) and str(outcome) in BYTE_FAULTS, (name, at, new, outcome)
                     served.result()
 
 
@@ -145,14 +152,19 @@ def heavy_bands_are_enlarged_and_cut_off_at_the_edges():
 
 def the_printer_notices_any_damaged_byte_of_a_heavy_band():
     job = printed(**RAGGED, mixed=1)
-    frames, frame = list(job.frames), job.frames[16]
+    frames, frame = job.frames[:16], job.frames[16]
     assert zoom_of(frame) == 2
+    job.frames = list(frames)  # so that this band is the next
     for at, old in enumerate(frame):
         for new in set(range(256)) - {old}:
-            with contextlib.suppress(Damaged):
+            try:
                 job.receive(frame[:at] + bytes([new]) + frame[at + 1:], 0)
+            except Damaged as error:
+                assert str(error) in BYTE_FAULTS, (at, new, error)
+            else:
                 raise AssertionError(f"byte {at} passed as {new}")
     assert job.frames == frames
+    assert job.receive(frame, 0) == len(frame) and job.frames == frames + [frame]
 
 
 def the_largest_pages_leave_a_moving_sheet_on_time(pool):

@@ -1,18 +1,22 @@
 #!/usr/bin/env python3
 """Records the built server's answers, and gives them to the pretend printer as a faulty relay would."""
 import contextlib
+import itertools
 import socket
 import subprocess
 import sys
+import zlib
 from concurrent.futures import ThreadPoolExecutor
 from pathlib import Path
 
 sys.dont_write_bytecode = True
 from harness import serving
 import printer
-from printer import Job
+from printer import Damaged, Job
 
 SMALL = dict(kind="noise", width=80, height=8, band_rows=2, spare=9)
+REDUCED = dict(width=1001, height=1403, seed=3, link=30_000, memory=24_000, band_rows=33)
+MIXED = REDUCED | dict(band_rows=32, mixed=1)
 
 
 class Recording:
@@ -56,6 +60,15 @@ def relayed(messages, run):
     return outcome, len(gots)
 
 
+def run_job(recording, messages):
+    """Returns the picture, or none if the printer found damage, and the number of bands that it got."""
+    def picture(address):
+        with contextlib.suppress(Damaged):
+            return Job(address, **recording.fields | dict(link=10**12)).dots()
+
+    return relayed(messages, picture)
+
+
 def run_command(recording, messages):
     """Returns the command's result, the picture that it saved, if any, and the bands that it got."""
     picture = Path("page.pbm")
@@ -84,6 +97,32 @@ def frames_out_of_order_are_damage(small):
         expect_command_finds_damage(small, small.messages(order), in_place)
 
 
+def numbered(frame, band):
+    checked = frame[:2] + band.to_bytes(2, "big") + frame[4:-4]
+    return checked + zlib.crc32(checked).to_bytes(4, "big")
+
+
+def expect_only_bands_in_place_taken(recording, order):
+    """Every frame passes its check, even one that's numbered past the end of the sheet."""
+    bands = list(range(len(recording.frames)))
+    frames = [numbered(recording.frames[band % len(bands)], band) for band in order]
+    in_place = sum(order[:band + 1] == bands[:band + 1] for band in bands)
+    outcome = run_job(recording, recording.opening + frames + ["start", "done"])
+    assert outcome == (recording.dots if order == bands else None, in_place), (order, outcome[1])
+
+
+def only_the_whole_sheet_in_order_prints(small, others):
+    for size in range(5):
+        for order in itertools.product(range(5), repeat=size):
+            expect_only_bands_in_place_taken(small, list(order))
+    for recording in small, *others:
+        bands = len(recording.frames)
+        for place in range(bands + 1):
+            for band in {0, max(place - 1, 0), place, place + 1, place + 256}:
+                expect_only_bands_in_place_taken(recording, [*range(place), band, *range(place + 1, bands)])
+
+
 with serving() as (_, server):
-    small_page = Recording(server, SMALL)
+    small_page, reduced_page, mixed_page = (Recording(server, fields) for fields in (SMALL, REDUCED, MIXED))
+only_the_whole_sheet_in_order_prints(small_page, [reduced_page, mixed_page])
 frames_out_of_order_are_damage(small_page)
