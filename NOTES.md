@@ -25,6 +25,7 @@ These hold for mixed sheets too, whose bands have two scales.
     asked for, unless the page ends or my memory is full first.
 11. The `lead` that I'm told is exactly the number of bands that I'm sent before `start`.
 12. Once my sheet has started, an orderly shutdown never cuts it off.
+13. My printer takes bands only in order.
 
 ## Other rules
 - An encoding that doesn't fit the printer, or takes longer to decode than a band takes to print,

@@ -100,10 +100,10 @@ for band 0's memory.
   that's a lead of 67.
 - The scales, the frames, and any notice or refusal are chosen as with `spare=0`.
 
-**The printer** reports `got N` when band N has arrived and passed its check, and `freed N` when it
-has decoded the band and dropped its frame. Bands count from 0. It decodes band 0 at once, begins
-to print it at `start`, and decodes each other band while the one before is printing. If a frame is
-damaged, it hangs up and asks again. `done` follows the last `freed`. A printer that stalls for over a
+**The printer** reports `got N` when band N has arrived and passed the tests below, and `freed N` when
+it has decoded the band and dropped its frame. Bands count from 0. It decodes band 0 at once, begins
+to print it at `start`, and decodes each other band while the one before is printing. If it finds
+damage, it hangs up and asks again. `done` follows the last `freed`. A printer that stalls for over a
 minute before the start may be dropped.
 
 **A frame** has these fields, which are big-endian:
@@ -134,6 +134,11 @@ damage:
 - A payload size that isn't what the rows take: rows × bytes in a row if they're raw, or else the
   packets that unpack to that many. Test this as the payload arrives, since the bytes that a damaged
   size promises may never come.
+
+A frame can pass its check and still be in the wrong place. So a printer has to treat these as damage
+too, and never reports such a frame with `got`:
+- A frame whose band number isn't the next one, counting from 0, or isn't one of the sheet's `bands`.
+- A `done` that comes before the last band.
 
 ## What's proved
 The numbers are those of the rules in NOTES.md. They cover mixed sheets and spare bands too.

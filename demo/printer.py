@@ -166,6 +166,8 @@ class Job:
         self.lines.append(line)
         if line == "start":
             self.started_at = self.link_free_at
+        elif line == "done" and len(self.frames) != self.sheet.get("bands"):
+            raise Damaged("a band is missing")
         elif line.startswith("sheet "):
             self.sheet = {name: int(n) for name, n in (word.split("=") for word in line.split()[1:])}
             self.memory = 2 * self.sheet["band_rows"] * ((self.sheet["width"] + 7) // 8)
@@ -173,6 +175,9 @@ class Job:
     def receive_frame(self, frame):
         if zlib.crc32(frame[:-4]) != int.from_bytes(frame[-4:], "big"):
             raise Damaged("a band failed its check")
+        band = HEADER.unpack_from(frame)[2]
+        if band != len(self.frames) or band >= self.sheet.get("bands", 0):
+            raise Damaged(f"band {band} is out of place")
         self.frames.append(frame)
         self.arrived_at.append(self.link_free_at)
         self.memory += len(frame)
@@ -220,7 +225,10 @@ def main():
     if len(sys.argv) < 3:
         sys.exit(__doc__)
     host, port = sys.argv[1].rsplit(":", 1)
-    job = Job((host, int(port)), **dict(word.split("=", 1) for word in sys.argv[3:]))
+    try:
+        job = Job((host, int(port)), **dict(word.split("=", 1) for word in sys.argv[3:]))
+    except Damaged as damage:
+        sys.exit(f"damaged: {damage}")
     print("\n".join(job.lines))
     if job.lines[-1] != "done":
         sys.exit(1)
