@@ -97,6 +97,27 @@ def frames_out_of_order_are_damage(small):
         expect_command_finds_damage(small, small.messages(order), in_place)
 
 
+def edited(recording, line, old, new):
+    messages = recording.messages(range(len(recording.frames)))
+    assert old in messages[line]
+    messages[line] = messages[line].replace(old, new)
+    return messages
+
+
+def a_wrong_sheet_line_is_damage(small, reduced, mixed):
+    for old, new in [("scale=1", "scale=2"), ("width=80", "width=88"), ("height=8", "height=6"),
+                     ("band_rows=2", "band_rows=3"), ("bands=4", "bands=5")]:
+        expect_command_finds_damage(small, edited(small, 1, old, new), 0)
+    assert reduced.opening[1:] == ["notice reduced scale=2 reason=link",
+                                   "sheet width=501 height=702 scale=2 band_rows=17 bands=42 lead=13"]
+    assert mixed.opening[1:] == ["notice mixed light=1 heavy=2 heavy_bands=12 reason=link",
+                                 "sheet width=1001 height=1403 scale=1 band_rows=32 bands=44 lead=18"]
+    expect_command_prints(reduced)
+    expect_command_prints(mixed)
+    for line in 1, 2:
+        expect_command_finds_damage(reduced, edited(reduced, line, "scale=2", "scale=4"), 0)
+
+
 def numbered(frame, band):
     checked = frame[:2] + band.to_bytes(2, "big") + frame[4:-4]
     return checked + zlib.crc32(checked).to_bytes(4, "big")
@@ -126,3 +147,4 @@ with serving() as (_, server):
     small_page, reduced_page, mixed_page = (Recording(server, fields) for fields in (SMALL, REDUCED, MIXED))
 only_the_whole_sheet_in_order_prints(small_page, [reduced_page, mixed_page])
 frames_out_of_order_are_damage(small_page)
+a_wrong_sheet_line_is_damage(small_page, reduced_page, mixed_page)
