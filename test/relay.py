@@ -19,6 +19,10 @@ REDUCED = dict(width=1001, height=1403, seed=3, link=30_000, memory=24_000, band
 MIXED = REDUCED | dict(band_rows=32, mixed=1)
 
 
+def printout_of(job):
+    return [job.sheet[name] for name in ("width", "height", "scale", "band_rows", "bands")], job.dots()
+
+
 class Recording:
     """A page that was printed. `opening` is its lines before the first frame."""
 
@@ -26,6 +30,7 @@ class Recording:
         job = Job(address, **fields)
         assert job.lines[-2:] == ["start", "done"], job.lines
         self.fields, self.opening, self.frames, self.dots = fields, job.lines[:-2], job.frames, job.dots()
+        self.printout = printout_of(job)
 
     def messages(self, order):
         return self.opening + [self.frames[band] for band in order] + ["start", "done"]
@@ -61,12 +66,12 @@ def relayed(messages, run):
 
 
 def run_job(recording, messages):
-    """Returns the picture, or none if the printer found damage, and the number of bands that it got."""
-    def picture(address):
+    """Returns the printout, or none if the printer found damage, and the number of bands that it got."""
+    def printout(address):
         with contextlib.suppress(Damaged):
-            return Job(address, **recording.fields | dict(link=10**12)).dots()
+            return printout_of(Job(address, **recording.fields | dict(link=10**12)))
 
-    return relayed(messages, picture)
+    return relayed(messages, printout)
 
 
 def run_command(recording, messages):
@@ -129,7 +134,7 @@ def expect_only_bands_in_place_taken(recording, order):
     frames = [numbered(recording.frames[band % len(bands)], band) for band in order]
     in_place = sum(order[:band + 1] == bands[:band + 1] for band in bands)
     outcome = run_job(recording, recording.opening + frames + ["start", "done"])
-    assert outcome == (recording.dots if order == bands else None, in_place), (order, outcome[1])
+    assert outcome == (recording.printout if order == bands else None, in_place), (order, outcome[1])
 
 
 def only_the_whole_sheet_in_order_prints(small, others):
@@ -143,8 +148,39 @@ def only_the_whole_sheet_in_order_prints(small, others):
                 expect_only_bands_in_place_taken(recording, [*range(place), band, *range(place + 1, bands)])
 
 
-with serving() as (_, server):
-    small_page, reduced_page, mixed_page = (Recording(server, fields) for fields in (SMALL, REDUCED, MIXED))
-only_the_whole_sheet_in_order_prints(small_page, [reduced_page, mixed_page])
-frames_out_of_order_are_damage(small_page)
-a_wrong_sheet_line_is_damage(small_page, reduced_page, mixed_page)
+def slips_of(line):
+    """The line with one character lost, doubled or changed."""
+    for at, old in enumerate(line):
+        for new in {"", old * 2, "x", " ", *("0123456789" if old.isdigit() else "")} - {old}:
+            yield line[:at] + new + line[at + 1:]
+
+
+def no_slip_in_a_line_prints_a_wrong_page(recording):
+    """Some slips do no harm, such as one in a notice's reason."""
+    allowed = [(None, 0), (recording.printout, len(recording.frames))]
+    for at, line in enumerate(recording.opening[1:], 1):
+        for slip in slips_of(line):
+            assert run_job(recording, edited(recording, at, line, slip)) in allowed, slip
+
+
+def only_the_announced_scale_is_taken(server):
+    """Each sheet is the server's own, and is given after each of the page's notices."""
+    page = dict(kind="noise", width=163, height=21, band_rows=9)
+    sheets = [Recording(server, page | dict(memory=memory)) for memory in (1000, 250, 100, 40)]
+    assert [recording.printout[0][2] for recording in sheets] == [1, 2, 4, 8]
+    for told, sent in itertools.product(sheets, repeat=2):
+        rest = sent.messages(range(len(sent.frames)))[len(sent.opening) - 1:]
+        expected = (sent.printout, len(sent.frames)) if told is sent else (None, 0)
+        assert run_job(told, told.opening[:-1] + rest) == expected, (told.opening, rest[0])
+        # A page has just one sheet, so a second can't take the place of one that's under way.
+        assert run_job(told, told.opening + told.frames[:1] + sent.opening[1:] + sent.frames[1:]) == (None, 1)
+
+
+with serving() as (_, server_address):
+    small_page, reduced_page, mixed_page = (Recording(server_address, fields) for fields in (SMALL, REDUCED, MIXED))
+    for recorded in small_page, reduced_page, mixed_page:
+        no_slip_in_a_line_prints_a_wrong_page(recorded)
+    only_the_announced_scale_is_taken(server_address)
+    only_the_whole_sheet_in_order_prints(small_page, [reduced_page, mixed_page])
+    frames_out_of_order_are_damage(small_page)
+    a_wrong_sheet_line_is_damage(small_page, reduced_page, mixed_page)
