@@ -25,7 +25,8 @@ These hold for mixed sheets too, whose bands have two scales.
     asked for, unless the page ends or my memory is full first.
 11. The `lead` that I'm told is exactly the number of bands that I'm sent before `start`.
 12. Once my sheet has started, an orderly shutdown never cuts it off.
-13. My printer takes bands only in order.
+13. My printer takes bands only in order, and only for a sheet of the size and scale that it should
+    have.
 
 ## Other rules
 - An encoding that doesn't fit the printer, or takes longer to decode than a band takes to print,
@@ -55,5 +56,5 @@ These hold for mixed sheets too, whose bands have two scales.
 - The plan has no margin for a busy server. `round_trip_ns` covers its delay in answering a report,
   but nothing covers a pause between two writes, and no sheet is refused for lack of processor time.
 - Pages are drawn from a kind, a size and a seed. Nothing is uploaded or saved.
-- Lines have no check but TCP's own. A damaged digit in a `sheet` line that gets past it can print a
-  page at the wrong scale, unnoticed.
+- Lines have no check but TCP's own. Damage to a `sheet` line's `lead`, or to a notice's `heavy`,
+  `heavy_bands` or `reason`, goes unnoticed, and doesn't change the picture.

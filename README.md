@@ -36,6 +36,8 @@ heavy_bands=28 reason=link`. The picture is saved at the sheet's scale, with tho
 Add just `spare=4`, and the lead is 58. No band is then late even if the link carries only 200,000
 bytes a second, of the 250,000 that the printer said.
 
+If the pretend printer finds damage, it hangs up, saves nothing and exits with 1.
+
 ## The protocol
 Everything but a band is a line of at most 1024 bytes. A request's fields may come in any order, and
 all but `mixed` and `spare` are required.
@@ -140,6 +142,12 @@ too, and never reports such a frame with `got`:
 - A frame whose band number isn't the next one, counting from 0, or isn't one of the sheet's `bands`.
 - A `done` that comes before the last band.
 
+Lines have no check, but a printer knows what it asked for. It has to treat a `sheet` line as damage
+unless it's the page's first, and all of these are so:
+- `scale` is the notice's `scale` or `light`, or 1 if there was no notice.
+- `width`, `height` and `band_rows` are those asked for, divided by `scale` and rounded up.
+- `bands` is that `height` divided by that `band_rows`, rounded up.
+
 ## What's proved
 The numbers are those of the rules in NOTES.md. They cover mixed sheets and spare bands too.
 
@@ -211,6 +219,7 @@ printer makes the parser panic.
 - That reduced gray keeps its tone, that a thin line across or down doesn't vanish, and how small
   runs get.
 - That the frames follow the format above, by hand-worked cases and the pretend printer's decoder.
-- That the pretend printer notices a damaged byte, and enlarges heavy bands in the right place.
+- That the pretend printer notices a damaged byte, a frame that's out of place and a wrong `sheet`
+  line, and enlarges heavy bands in the right place.
 - That a shutdown lets a started sheet finish (rule 12), and closes every other caller in time.
 - Time limits, the server's memory, and many printers at once.

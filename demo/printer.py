@@ -37,6 +37,14 @@ def zoom_of(frame):
     return frame[1] // 4 + 1
 
 
+def numbers_in(line):
+    return {name: int(number) for name, number in re.findall(r" (\w+)=(\d+)(?= |$)", line)}
+
+
+def divided_up(number, divisor):
+    return (number + divisor - 1) // divisor
+
+
 def unpack_runs(code):
     out, at = bytearray(), 0
     while at < len(code):
@@ -124,6 +132,7 @@ class Job:
         self.got = self.freed = self.late = self.memory = self.peak_memory = 0
         self.link_free_at = self.decoder_free_at = 0
         self.started_at = None
+        self.announced_scale = 1
         with socket.create_connection(address) as self.socket:
             self.socket.setsockopt(socket.IPPROTO_TCP, socket.TCP_NODELAY, 1)
             for command, values in ("printer", self.printer), ("page", self.page):
@@ -168,9 +177,25 @@ class Job:
             self.started_at = self.link_free_at
         elif line == "done" and len(self.frames) != self.sheet.get("bands"):
             raise Damaged("a band is missing")
+        elif line.startswith("notice "):
+            self.announced_scale = numbers_in(line).get("light" if line.startswith("notice mixed ") else "scale")
         elif line.startswith("sheet "):
-            self.sheet = {name: int(n) for name, n in (word.split("=") for word in line.split()[1:])}
-            self.memory = 2 * self.sheet["band_rows"] * ((self.sheet["width"] + 7) // 8)
+            self.receive_sheet(numbers_in(line))
+
+    def receive_sheet(self, sheet):
+        """Lines have no check, so this one is held to what was asked for."""
+        if self.sheet:
+            raise Damaged("the page already has a sheet")
+        scale = self.announced_scale
+        if not scale or sheet.get("scale") != scale:
+            raise Damaged("the sheet has the wrong scale")
+        asked = self.page["width"], self.page["height"], self.printer["band_rows"]
+        width, height, band_rows = (divided_up(int(size), scale) for size in asked)
+        expected = dict(width=width, height=height, band_rows=band_rows, bands=divided_up(height, band_rows))
+        if not expected.items() <= sheet.items():
+            raise Damaged("the sheet has the wrong size")
+        self.sheet = sheet
+        self.memory = 2 * band_rows * divided_up(width, 8)
 
     def receive_frame(self, frame):
         if zlib.crc32(frame[:-4]) != int.from_bytes(frame[-4:], "big"):
