@@ -137,8 +137,8 @@ damage:
   packets that unpack to that many. Test this as the payload arrives, since the bytes that a damaged
   size promises may never come.
 
-A frame can pass its check and still be in the wrong place. So a printer has to treat these as damage
-too, and never reports such a frame with `got`:
+A frame can pass its check and still be in the wrong place. So, as src/intake.stet does, a printer has
+to treat these as damage too, and never report such a frame with `got`:
 - A frame whose band number isn't the next one, counting from 0, or isn't one of the sheet's `bands`.
 - A `done` that comes before the last band.
 
@@ -195,6 +195,10 @@ sheet from starting. Reading the request is only tested, and so is the text of t
 10. **The lead is that of `spare=0` plus the spare bands,** and no more. It only falls short of that
     if it's the whole page or the next band wouldn't fit, and it's never below that of `spare=0`.
 11. **The `sheet` line's `lead` is the number of bands between that line and `start`.**
+
+For rule 13, **the reference printer (src/intake.stet) takes just the sheet that it should,** and takes
+a band exactly when it's that sheet's next. Every sheet that the server works out passes those tests.
+The proof begins with a line's numbers, and reading them from the line is only tested.
 
 During a sheet, no band is skipped or sent twice, and the server acts on just the reports that it has
 read. Working out the answer for a drawn page always ends, without a panic, and no line from a

@@ -3,6 +3,8 @@
 // takes whatever comes back to have set out a round trip after that report.
 import server/scenarios { write_bytes }
 import ./band { Band }
+import ./bitmap { Scale }
+import ./intake { Asked, Intake, SheetLine }
 import ./page { Page }
 import ./printer { Printer }
 
@@ -49,7 +51,26 @@ pub fn print(connection: Str, described: Printer, actual: Printer, page: Page) -
     model.receive(exchange(connection, report, answer_time))
   }
 
+  if model.started_at is not none { expect_no_damage(model.printout, described, page) }
   model.printout
+}
+
+fn expect_no_damage(printout: Printout, described: Printer, page: Page) {
+  (first, header) = (printout.lines[0], printout.lines[printout.lines.size - 3])
+  name = if first.starts_with("notice mixed ") { "light" } else { "scale" }
+  announced = if first.starts_with("notice ") { field(first, name) } else { 1 }
+  asked = Asked { width: page.width, height: page.height, band_rows: described.band_rows }
+  line = SheetLine {
+    width: field(header, "width"),
+    height: field(header, "height"),
+    scale: field(header, "scale"),
+    band_rows: field(header, "band_rows"),
+    bands: field(header, "bands"),
+  }
+
+  var intake = Intake.new(asked, Scale.of(announced) else panic("a bad scale"), line)
+  for next in printout.bands { intake.add(next) }
+  expect intake.is_whole()
 }
 
 // Whether it prints these frames with no band late, if the sheet starts after `lead` of them and

@@ -4,6 +4,7 @@ part keeping_up, mixing, proofs/sheet
 
 import ./band { Band, Encoding, RowCount, Zoom }
 import ./bitmap { Bitmap, Height, Scale, Width }
+import ./intake { Asked, Intake, SheetLine }
 import ./printer { Cost, Printer, Spare }
 import ./schedule { Load, Pace, Shortfall, Timetable }
 
@@ -101,6 +102,36 @@ pub proof fn spare_does_no_harm(page: Bitmap, printer: Printer) {
 spec fn memory_at_start(sheet: Sheet) -> Int {
   2 * sheet.band_rows * ((sheet.width + 7) / 8)
     + schedule.bytes_of(sheet.loads, 1, sheet.times.lead)
+}
+
+// A printer never takes an undamaged sheet for a wrong one, or one of its bands for out of place.
+pub proof fn sheet_is_taken(page: Bitmap, printer: Printer) {
+  claim if prepare(page, printer) returns prepared {
+    announced_scale(prepared) == prepared.sheet.scale and is_taken(prepared.sheet, page, printer)
+  }
+
+  spec unasked = Printer { ..printer, spare: 0 }
+  if choose(page, unasked) returns chosen {
+    if chosen.mix is some(mix) {
+      strips_are_taken(chosen.sheet, page, unasked, mix.heavy)
+    } else {
+      page_is_taken(chosen.sheet, page, unasked)
+    }
+  }
+}
+
+spec fn announced_scale(prepared: Prepared) -> Scale {
+  if prepared.notice is none { return 1 }
+  prepared.mix?.light else prepared.sheet.scale
+}
+
+spec fn is_taken(sheet: Sheet, page: Bitmap, printer: Printer) -> Bool {
+  asked = Asked { width: page.width, height: page.height, band_rows: printer.band_rows }
+  Sheet { width, height, scale, band_rows, frames, .. } = sheet
+  line = SheetLine { width, height, scale, band_rows, bands: frames.size }
+  Intake.new(asked, scale, line) succeeds and every place, frame in frames {
+    band.decode(frame) returns decoded and decoded.index == place
+  }
 }
 
 // A page that has to be reduced goes as a mixed sheet if the printer takes those, and one keeps up.

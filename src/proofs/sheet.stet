@@ -40,3 +40,16 @@ proof fn strips_are_shown(
   prove mixed.band_rows == printer.band_rows / mixed.scale
   prove mixed.frames.size == page.band_count(printer.band_rows)
 }
+
+proof fn page_is_taken(sheet: Sheet, page: Bitmap, printer: Printer) {
+  require sheet.band_rows == rows_at(printer, sheet.scale), shows_page(sheet, page)
+  claim is_taken(sheet, page, printer)
+}
+
+proof fn strips_are_taken(sheet: Sheet, page: Bitmap, printer: Printer, heavy: Scale) {
+  require printer.mixed, sheet.band_rows == rows_at(printer, sheet.scale)
+  require shows_strips(sheet, page, printer, heavy)
+  claim is_taken(sheet, page, printer)
+
+  as_many_bands(page.height, printer.band_rows, sheet.scale)
+}
