@@ -26,8 +26,8 @@ def serving(*options, **environment):
 class Caller(contextlib.AbstractContextManager):
     """Sends the pretend printer's requests, with any changes, but prints and reports nothing."""
 
-    def __init__(self, address):
-        self.socket = socket.create_connection(address, timeout=60)
+    def __init__(self, address, source="127.0.0.1"):
+        self.socket = socket.create_connection(address, 60, (source, 0))
         self.input = self.socket.makefile("rb")
 
     def __exit__(self, *_):
@@ -44,4 +44,7 @@ class Caller(contextlib.AbstractContextManager):
         """Returns the first line of the answer."""
         words = [command] + [f"{name}={value}" for name, value in fields.items()]
         self.socket.sendall(f"{' '.join(words)}\n".encode())
+        return self.read_line()
+
+    def read_line(self):
         return self.input.readline().decode().removesuffix("\n")

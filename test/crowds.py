@@ -1,0 +1,93 @@
+#!/usr/bin/env python3
+"""Draws crowds of pages, from several addresses, for built servers with little memory. However it
+runs short, each page has to end in `done` or `busy`, on a connection that's still open."""
+import contextlib
+import random
+import sys
+import time
+from concurrent.futures import ThreadPoolExecutor, wait
+
+sys.dont_write_bytecode = True
+from harness import Caller, serving
+from printer import HEADER, numbers_in
+
+INSTANT = dict(link=10**12, round_trip_ns=0, row_ns=1000, setup_ns=0, read_ns=0, raw_ns=0, runs_ns=0, changes_ns=0)
+
+
+def take_sheet(caller, line):
+    """Reports each band as it comes, after a pause in which the server has to hold them all."""
+    time.sleep(0.1)
+    sheet = numbers_in(line)
+    for band in range(sheet["bands"]):
+        _, _, number, _, _, size = HEADER.unpack(caller.input.read(HEADER.size))
+        assert number == band and len(caller.input.read(size + 4)) == size + 4
+        caller.socket.sendall(f"got {band}\nfreed {band}\n".encode())
+        if band + 1 == sheet["lead"]:
+            assert caller.read_line() == "start"
+    return caller.read_line()
+
+
+def outcome_of(address, source, figures, page):
+    with Caller(address, source) as caller:
+        caller.describe(**figures)
+        line = caller.ask_for_page(**page)
+        if line.startswith("notice "):
+            line = caller.read_line()
+        if line.startswith("sheet "):
+            line = take_sheet(caller, line)
+        assert line in ("done", "refused reason=busy"), (line, figures, page)
+        caller.describe()
+        return line
+
+
+def drawn_job(draw, mib):
+    """A page's dots take up to a quarter of the memory. Tall bands take the most to encode."""
+    width = draw.choice([800, 4960, 16_384])
+    height = min(max((mib << 20) // draw.choice([4, 7, 13, 26, 100]) // (width // 8), 1), 20_480)
+    figures = INSTANT | dict(memory=10**9, band_rows=draw.choice([8, 64, 1024, 1024]))
+    if draw.random() < 0.3:
+        figures |= dict(mixed=1, memory=figures["band_rows"] * width // 8 * 5 // 2)
+    page = dict(kind=draw.choice(["noise", "noise", "report"]), width=width, height=height)
+    return f"127.0.0.{draw.randint(1, 8)}", figures, page
+
+
+def crowd(mib, idle_callers=0):
+    draw = random.Random(mib + idle_callers)
+    with serving(STET_MEMORY=f"{mib}M") as (server, address), contextlib.ExitStack() as stack:
+        for _ in range(idle_callers):
+            stack.enter_context(Caller(address)).describe()
+        jobs = [drawn_job(draw, mib) for _ in range(40)]
+        with ThreadPoolExecutor(len(jobs)) as pool:
+            assert "done" in list(pool.map(lambda job: outcome_of(address, *job), jobs))
+        server.terminate()
+        assert server.wait(10) == 0
+
+
+def crowded_out(callers_stay_s):
+    """The page fits by itself, and the other callers' connections take the rest of the memory.
+    Returns how it ended, and after how long."""
+    with serving(STET_MEMORY="16M") as (_, address), ThreadPoolExecutor(1) as pool:
+        with contextlib.ExitStack() as stack:
+            for _ in range(400):
+                caller = stack.enter_context(Caller(address))
+                caller.describe()
+                caller.socket.sendall(b"printer".ljust(900))
+            asked_at = time.monotonic()
+            job = pool.submit(outcome_of, address, "127.0.0.1", INSTANT | dict(memory=10**9, band_rows=1),
+                              dict(kind="noise", width=16_384, height=1250))
+            wait([job], callers_stay_s)
+        return job.result(), time.monotonic() - asked_at
+
+
+def a_page_that_is_crowded_out_waits_as_usual():
+    assert crowded_out(callers_stay_s=2)[0] == "done"
+    outcome, seconds = crowded_out(callers_stay_s=50)
+    assert seconds < 40 and (outcome == "done" or seconds >= 30), (outcome, seconds)
+
+
+with ThreadPoolExecutor(1) as threads:
+    waiting = threads.submit(a_page_that_is_crowded_out_waits_as_usual)
+    for limit in 16, 24, 32, 64:
+        crowd(limit)
+    crowd(16, idle_callers=350)  # That's nearly as many as the listener takes.
+    waiting.result()
