@@ -27,6 +27,7 @@ These hold for mixed sheets too, whose bands have two scales.
 12. Once my sheet has started, an orderly shutdown never cuts it off.
 13. My printer takes bands only in order, and only for a sheet of the size and scale that it should
     have.
+14. A server that's short of memory tells me `busy`, and doesn't hang up on me.
 
 ## Other rules
 - An encoding that doesn't fit the printer, or takes longer to decode than a band takes to print,
@@ -43,10 +44,9 @@ These hold for mixed sheets too, whose bands have two scales.
 - A notice gives the reason why full resolution failed. A refusal gives the reason for an eighth.
 - Whether a band is heavy doesn't depend on which encodings the printer could use. A packed payload
   has at least 2 bytes, so a band of under 8 bytes is heavy even if it's blank.
-- A page waits up to 30 s for the server's memory, and is then refused as `busy`. One address may
-  hold half of that memory, and a page that's larger than its share runs by itself. A page is still
-  prepared, and counts toward that share, if its printer hangs up while it waits. It counts for the
-  same with `mixed=1`.
+- One address may hold half of `--page-mib`, and half of the pages' part of the process's memory. A
+  page that's larger than its share runs by itself. A page is still prepared, and counts toward that
+  share, if its printer hangs up while it waits. It counts for the same with `mixed=1`.
 - A printer is dropped if it's silent for 60 s between pages. It's also dropped if its sheet takes
   60 s more than twice the time for all its sending, round trips, decoding and printing. If
   buffering has left too little of that limit to print in, it's dropped before the start.

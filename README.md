@@ -14,7 +14,14 @@ keep the text sharper than a photo that has to be reduced, and for *spare* bands
     stet build
     tmp/main --listen 127.0.0.1:9100
 
-`--page-mib` is the server's memory for pages in progress (1024 by default). There's no sign-in.
+`--page-mib` is the server's memory for pages in progress (1024 by default), and each counts for
+`height` × (3 × bytes in a row + 256) bytes of it. There's no sign-in.
+
+Whatever `--page-mib` says, pages also have to fit in half of the process's memory, which is
+`STET_MEMORY`, or else the container's or the machine's. There, a page counts for 8 raw bands and 16 ×
+`width` bytes more. That's 14.6 MiB for the A4 page below, and up to 142 MiB for the largest. A page
+waits up to 30 s for room, and is then refused as `busy`. One that's over that half by itself is
+refused at once.
 
 After SIGTERM or SIGINT, no sheet starts. One that has started is fed to `done`, within its usual time
 limit, and every other caller is closed within 30 s. The server exits with 0 when they're all gone, so
@@ -226,4 +233,5 @@ printer makes the parser panic.
 - That the pretend printer notices a damaged byte, a frame that's out of place and a wrong `sheet`
   line, and enlarges heavy bands in the right place.
 - That a shutdown lets a started sheet finish (rule 12), and closes every other caller in time.
-- Time limits, the server's memory, and many printers at once.
+- That a server that's short of memory says `busy` (rule 14), on the built server with 16 to 128 MiB.
+- Time limits, `--page-mib`, and many printers at once.

@@ -314,6 +314,47 @@ test "a page waits for the server's memory, which a printer frees by hanging up"
   })
 }
 
+// A simulated process has no memory limit, so this server is just told that it has 2 MiB.
+fn small_main() -> u8 {
+  options = cli.read<Options>("bands") catch _ { return 2 }
+  serve(options.listen, Budget.new(1 << 30, 2 << 20))
+  0
+}
+
+fn with_small_process(scenario: fn()) {
+  scenarios.run(small_main, settings: ["--listen", "127.0.0.1:8090"], scenario)
+}
+
+test "a page waits for room in the process, of which one address gets only its half"
+    with scenarios {
+  with_small_process(() => {
+    // Each of these takes just under a quarter of the pages' mebibyte.
+    page = "page kind=blank width=8 height=1000 seed=0\n"
+    for name in ["a", "b", "c"] {
+      expect send(name, hello.replace("band_rows=2", "band_rows=64")) == "ok\n"
+      expect send(name, page).starts_with("sheet ") == (name != "c")
+    }
+
+    wait(27s)
+    expect send("c", "") == ""
+    wait(2s)
+    expect send("c", "") == "refused reason=busy\n"
+
+    expect send("c", page) == ""
+    close("a")
+    expect send("c", "").starts_with("sheet ")
+  })
+}
+
+test "a page that the process could never hold is refused at once" with scenarios {
+  with_small_process(() => {
+    // These come to just over and just under a mebibyte.
+    expect send("a", hello.replace("band_rows=2", "band_rows=64")) == "ok\n"
+    expect send("a", "page kind=blank width=8 height=4047 seed=0\n") == "refused reason=busy\n"
+    expect send("a", "page kind=blank width=8 height=4046 seed=0\n").starts_with("sheet ")
+  })
+}
+
 test "a shutdown finishes a moving sheet, and starts no other" with scenarios {
   with_server(() => {
     buffer_blank_page("moving")

@@ -5,6 +5,7 @@ import tasks
 import server/listener { Connection }
 import server/slots
 import ./bitmap { Scale }
+import ./budget { Budget }
 import ./feed { Feed, Step }
 import ./outbox { Outbox }
 import ./page { Page }
@@ -27,14 +28,13 @@ pub const options: listener.Options = listener.Options {
   limits: tasks.Limits { cpu: :per_slice(2m) },  // The largest page takes several seconds.
 }
 
-// `page_memory` is the bytes that all connections share for their pages.
-pub fn handle_connection(edit connection: Connection, page_memory: Size) {
-  answer_requests(edit connection, page_memory) catch Violation(violation) {
+pub fn handle_connection(edit connection: Connection, memory: Budget) {
+  answer_requests(edit connection, memory) catch Violation(violation) {
     send(edit connection, "error {violation}\n")
   }
 }
 
-fn answer_requests(edit connection: Connection, page_memory: Size) {
+fn answer_requests(edit connection: Connection, memory: Budget) {
   var described: Printer? = none
   loop {
     connection.mark_idle()
@@ -44,27 +44,38 @@ fn answer_requests(edit connection: Connection, page_memory: Size) {
         send(edit connection, "ok\n")
       }
       :page(page) =>
-        queue_page(edit connection, page, described else fail Violation.no_printer, page_memory)
+        queue_page(edit connection, page, described else fail Violation.no_printer, memory)
     }
   }
 }
 
-fn queue_page(edit connection: Connection, page: Page, printer: Printer, page_memory: Size) {
-  // This covers the bitmap, a reduced copy, the frames, and the records of a band for each row.
-  bytes = page.height * (3 * bitmap.row_size_for(page.width) + 256)
-  has_run = slots.run_when_free_by_size(
-    "pages",
-    bytes,
-    page_memory,
-    queue_timeout,
-    page_memory / 2,
-    () => {
-      print_page(edit connection, page, printer)
-      true
-    },
-  )
+fn queue_page(edit connection: Connection, page: Page, printer: Printer, memory: Budget) {
+  deadline = Clock.monotonic() + queue_timeout
+  peak = budget.peak(page, printer.band_rows)
 
-  if has_run is none { send(edit connection, "refused reason=busy\n") }
+  // A page that's over the allowance runs by itself, but one that's over the capacity can't.
+  has_run = peak <= memory.capacity
+    and run_when_free("allowance", budget.charge(page), memory.allowance, deadline, () => {
+      run_when_free("capacity", peak, memory.capacity, deadline, () => {
+        print_page(edit connection, page, printer)
+        true
+      })
+    })
+
+  if not has_run { send(edit connection, "refused reason=busy\n") }
+}
+
+// Holds `bytes` of a pool while the work runs. One address may hold half of the pool. Returns false
+// if there's no room by the deadline.
+fn run_when_free<E>(
+  pool: Str,
+  bytes: Size,
+  total: Size,
+  deadline: MonotonicTime,
+  work: fn() -> Bool fails E,
+) -> Bool fails E {
+  slots.run_when_free_by_size(pool, bytes, total, deadline - Clock.monotonic(), total / 2, work)
+    else false
 }
 
 // The whole page is encoded before any of it is sent, and on another thread, so that this one is

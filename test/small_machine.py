@@ -28,7 +28,7 @@ def a_page_that_could_never_fit_is_told_busy():
 
 
 def ample_memory_admits_all_that_page_mib_does():
-    with serving(STET_MEMORY="2G") as (_, address), contextlib.ExitStack() as stack:
+    with serving(STET_MEMORY="2200M") as (_, address), contextlib.ExitStack() as stack:
         for _ in range(36):  # as many as fit in one address's half
             caller = stack.enter_context(Caller(address))
             caller.describe()
