@@ -12,7 +12,7 @@ import ./page { Page }
 import ./printer { Printer }
 import ./protocol { Violation }
 import ./schedule { Shortfall }
-import ./sheet { Mix, Sheet }
+import ./sheet { Mix, Prepared, Sheet }
 
 const max_line_size = 1024
 
@@ -21,6 +21,12 @@ const report_bytes_per_band = 32
 
 // How long a page waits for other pages to free the server's memory.
 const queue_timeout = 30s
+
+// How soon a page is tried again if the memory runs out while it's being prepared.
+const retry_pause = 3s
+
+// The server can't take the page now, and nothing has been sent for it.
+data NoRoom {}
 
 pub const options: listener.Options = listener.Options {
   shutdown_timeout: 30s,  // for every caller whose sheet isn't moving
@@ -43,50 +49,70 @@ fn answer_requests(edit connection: Connection, memory: Budget) {
         described = printer
         send(edit connection, "ok\n")
       }
-      :page(page) =>
-        queue_page(edit connection, page, described else fail Violation.no_printer, memory)
+      :page(page) => {
+        printer = described else fail Violation.no_printer
+        queue_page(edit connection, page, printer, memory) catch NoRoom(_) {
+          send(edit connection, "refused reason=busy\n")
+        }
+      }
     }
   }
 }
 
 fn queue_page(edit connection: Connection, page: Page, printer: Printer, memory: Budget) {
-  deadline = Clock.monotonic() + queue_timeout
-  peak = budget.peak(page, printer.band_rows)
-
   // A page that's over the allowance runs by itself, but one that's over the capacity can't.
-  has_run = peak <= memory.capacity
-    and run_when_free("allowance", budget.charge(page), memory.allowance, deadline, () => {
-      run_when_free("capacity", peak, memory.capacity, deadline, () => {
-        print_page(edit connection, page, printer)
-        true
-      })
-    })
+  if budget.peak(page, printer.band_rows) > memory.capacity { fail NoRoom {} }
 
-  if not has_run { send(edit connection, "refused reason=busy\n") }
+  // The budget only counts pages, so a crowd of connections can leave one without room before its
+  // time is up. Smaller pages may have its place until it's tried again.
+  deadline = Clock.monotonic() + queue_timeout
+  loop {
+    return print_when_free(edit connection, page, printer, memory, deadline) catch NoRoom(no_room) {
+      pause = min(retry_pause, deadline - Clock.monotonic())
+      if pause > 0s and tasks.sleep(pause) is :woke { continue }
+      fail no_room
+    }
+  }
 }
 
-// Holds `bytes` of a pool while the work runs. One address may hold half of the pool. Returns false
-// if there's no room by the deadline.
-fn run_when_free<E>(
+fn print_when_free(
+  edit connection: Connection,
+  page: Page,
+  printer: Printer,
+  memory: Budget,
+  deadline: MonotonicTime,
+) {
+  run_when_free("allowance", budget.charge(page), memory.allowance, deadline, () => {
+    run_when_free(
+      "capacity",
+      budget.peak(page, printer.band_rows),
+      memory.capacity,
+      deadline,
+      () => { print_page(edit connection, page, printer) },
+    )
+  })
+}
+
+// Holds `bytes` of a pool while the work runs. One address may hold half of the pool.
+fn run_when_free<R, E>(
   pool: Str,
   bytes: Size,
   total: Size,
   deadline: MonotonicTime,
-  work: fn() -> Bool fails E,
-) -> Bool fails E {
+  work: fn() -> R fails E,
+) -> R fails E | NoRoom {
   slots.run_when_free_by_size(pool, bytes, total, deadline - Clock.monotonic(), total / 2, work)
-    else false
+    else fail NoRoom {}
 }
 
-// The whole page is encoded before any of it is sent, and on another thread, so that this one is
-// always free to feed the sheets that are moving.
 fn print_page(edit connection: Connection, page: Page, printer: Printer) {
   claim before sheet.prepare(_, planned_for) { planned_for == printer }
+  claim before prepare_page(drawn, planned_for) { drawn == page and planned_for == printer }
 
   // The sheet that's sent is the one that was prepared. Its notice goes first, and nothing else
   // does.
   claim before send_sheet(_, sent, _) {
-    any sheet.prepare(_, _) returned prepared {
+    any prepare_page(_, _) returned prepared {
       prepared.sheet == sent
         and if prepared.notice is some(reason) {
           any send(_, bytes) returned _ { is_notice(bytes, sent.scale, prepared.mix, reason) }
@@ -96,11 +122,10 @@ fn print_page(edit connection: Connection, page: Page, printer: Printer) {
     }
   }
 
-  computed = cores.compute(() => Frozen.of(sheet.prepare(page.draw(), printer))) catch shortfall {
+  prepared = prepare_page(page, printer) catch Shortfall(shortfall) {
     return send(edit connection, "refused reason={shortfall.name}\n")
   }
 
-  prepared = computed else fail listener.EndReason.full
   if prepared.notice is some(reason) {
     send(edit connection, notice_line(prepared.sheet.scale, prepared.mix, reason))
   }
@@ -114,6 +139,24 @@ fn print_page(edit connection: Connection, page: Page, printer: Printer) {
   tasks.limit_waits(time_limit, () => send_sheet(edit connection, prepared.sheet, deadline))
   (connection.read_timeout, connection.write_timeout) = (none, none)
   connection.evict_when_full = options.evict_when_full
+}
+
+// The whole page is encoded before any of it is sent, and on another thread, so that this one is
+// always free to feed the sheets that are moving. It's isolated, so that running out of memory
+// doesn't end the connection.
+fn prepare_page(page: Page, printer: Printer) -> Frozen<Prepared> {
+  claim if succeeds {
+    sheet.prepare(page.draw(), printer) returns prepared and result == Frozen.of(prepared)
+  }
+
+  computed = tasks.isolated(() => {
+    cores.compute(() => Frozen.of(sheet.prepare(page.draw(), printer)))
+  }) catch tasks.StopReport(stop) {
+    if stop.reason is :panic | :cpu { fail listener.EndReason.stopped(stop.reason) }
+    none
+  }
+
+  computed else fail NoRoom {}
 }
 
 fn notice_line(scale: Scale, mix: Mix?, reason: Shortfall) -> Text {

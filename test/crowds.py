@@ -75,6 +75,10 @@ def crowded_out(callers_stay_s):
             asked_at = time.monotonic()
             job = pool.submit(outcome_of, address, "127.0.0.1", INSTANT | dict(memory=10**9, band_rows=1),
                               dict(kind="noise", width=16_384, height=1250))
+            wait([job], 1)
+            smaller = dict(kind="noise", width=800, height=800)
+            assert outcome_of(address, "127.0.0.1", INSTANT, smaller) == "done"
+            assert time.monotonic() - asked_at < 20, "it kept a smaller page waiting"
             wait([job], callers_stay_s)
         return job.result(), time.monotonic() - asked_at
 
