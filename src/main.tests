@@ -912,3 +912,37 @@ test "a printer with room for the whole report may have it all before the start"
   roomy = Printer { ..unmixed, memory: 2_000_000, spare: 200 }
   with_server(() => { _ = print_a4_with_spare(roomy, "{full_a4} lead=110") })
 }
+
+// ## Between pages
+
+const slow_page = "page kind=text width=800 height=192 seed=1\n"
+
+const slow_hello = "printer link=250000 round_trip_ns=20000000 memory=1000000 band_rows=64 "
+  + "row_ns=500000000 setup_ns=200000 read_ns=20 raw_ns=10 runs_ns=60 changes_ns=120\n"
+
+// Each of its three bands prints for 32 s, so the paper stops 64 s after `done`.
+fn print_slow_page() {
+  expect send("a", slow_hello) == "ok\n"
+  expect send("a", slow_page).contains(" bands=3 lead=1\n")
+  expect send("a", "got 0\nfreed 0\n").starts_with("start\n")
+  expect send("a", "got 1\ngot 2\nfreed 1\n") == ""
+  wait(31s)
+  expect send("a", "freed 2\n") == "done\n"
+}
+
+test "a slow printer has a minute to ask again once its paper stops" with scenarios {
+  with_server(() => {
+    print_slow_page()
+    if each(false, true) { expect send("a", slow_hello) == "ok\n" }
+    wait(120s)
+    expect send("a", slow_page).starts_with("sheet ")
+  })
+}
+
+test "a slow printer that says nothing after its sheet is still dropped" with scenarios {
+  with_server(() => {
+    print_slow_page()
+    wait(124s)
+    expect send_last("a", "") == ""
+  })
+}
