@@ -946,3 +946,75 @@ test "a slow printer that says nothing after its sheet is still dropped" with sc
     expect send_last("a", "") == ""
   })
 }
+
+fn scene_time() -> Duration { Duration.from_ms(checkpoint().at) }
+
+fn is_closed_at(time: Duration) -> Bool {
+  wait(time - scene_time())
+  write_bytes("a", "", 1ms).is_closed()
+}
+
+// The first two are in the scene's time, as the printer sees them.
+data Ending { done_at: Duration, paper_stops_at: Duration, band_time: Duration }
+
+// Prints a full or a reduced sheet of a few bands, and frees the last as early as a printer can.
+fn print_drawn_sheet(edit rng: random.Rng) -> Ending {
+  (band_rows, row_ms, round_trip_s) = (rng.between(1, 99), rng.between(1, 1000), rng.below(11))
+  memory = if rng.below(2) == 0 { 1_000_000 } else { 2 * 1000 * band_rows - 1 }
+  figures = "link=1000000 round_trip_ns={round_trip_s}000000000 memory={memory} "
+    + "band_rows={band_rows} row_ns={row_ms}000000 spare=9"
+  expect send("a", "printer {figures} {costs}\n") == "ok\n"
+  reply = send("a", "page kind=blank width=8000 height={band_rows * rng.between(1, 4)} seed=0\n")
+  header = reply.lines().first_where(line => line.starts_with("sheet ")) else panic("no sheet")
+  (bands, scale) = (model_printer.field(header, "bands"), model_printer.field(header, "scale"))
+  band_time = model_printer.field(header, "band_rows") * scale * row_ms * 1ms
+
+  var answer = send("a", List.filled_by(bands, band => "got {band}\n").join("") + "freed 0\n")
+  started_at = scene_time() + round_trip_s * 1s
+  if bands > 1 {
+    wait(started_at + band_time * (bands - 2) - scene_time())
+    answer += send("a", List.filled_by(bands - 1, band => "freed {band + 1}\n").join(""))
+  }
+
+  expect answer == "start\ndone\n"
+  done_at = scene_time() + round_trip_s * 1s
+  Ending { done_at, paper_stops_at: started_at + band_time * bands, band_time }
+}
+
+// What a printer may do while its last bands print.
+type Meanwhile = silent | described | refused | told_busy
+
+fn pass_the_time(meanwhile: Meanwhile) {
+  match meanwhile {
+    :silent => {}
+    :described => expect send("a", hello) == "ok\n"
+    :refused => {
+      tiny = hello.replace("memory=1000", "memory=10")
+      expect send("a", tiny + blank_page) == "ok\nrefused reason=memory\n"
+    }
+    :told_busy => {
+      long_page = "page kind=blank width=8 height=3000 seed=0\n"
+      expect send("b", slow_hello + long_page).starts_with("ok\nsheet ")
+      expect write_bytes("a", long_page, 31s).bytes() == "refused reason=busy\n".bytes
+      close("b")
+    }
+  }
+}
+
+test "after any sheet, the minute of silence begins when the paper stops, and does end" (
+  seed: Int,
+  meanwhile: Meanwhile,
+) with scenarios {
+  var rng = random.new(seed)
+  with_server(() => {
+    // The first sheet's figures have no say in the second's time.
+    wait(print_drawn_sheet(edit rng).paper_stops_at - scene_time() + 59.5s)
+    Ending { done_at, paper_stops_at, band_time } = print_drawn_sheet(edit rng)
+    wait(rng.below(band_time.ms() + 20_000) * 1ms)
+    pass_the_time(meanwhile)
+    answered_at = if meanwhile == :silent { 0s } else { scene_time() }
+
+    expect not is_closed_at(max(paper_stops_at, answered_at) + 59.5s)
+    expect is_closed_at(max(done_at + band_time * 2, answered_at) + 60.5s)
+  })
+}
