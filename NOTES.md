@@ -47,9 +47,9 @@ These hold for mixed sheets too, whose bands have two scales.
 - One address may hold half of `--page-mib`, and half of the pages' part of the process's memory. A
   page that's larger than its share runs by itself. A page is still prepared, and counts toward that
   share, if its printer hangs up while it waits. It counts for the same with `mixed=1`.
-- A printer is dropped if it's silent for 60 s between pages. It's also dropped if its sheet takes
-  60 s more than twice the time for all its sending, round trips, decoding and printing. If
-  buffering has left too little of that limit to print in, it's dropped before the start.
+- A printer is dropped if its sheet takes 60 s more than twice the time for all its sending, round
+  trips, decoding and printing. If buffering has left too little of that limit to print in, it's
+  dropped before the start.
 - Only SIGTERM and SIGINT begin an orderly shutdown. SIGHUP ends the server at once.
 - The server is for a trusted network. There's no sign-in and no cap on a sheet's time, so callers
   that claim to be very slow can hold all of its memory for days, while other pages are `busy`.

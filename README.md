@@ -115,6 +115,11 @@ to print it at `start`, and decodes each other band while the one before is prin
 damage, it hangs up and asks again. `done` follows the last `freed`. A printer that stalls for over a
 minute before the start may be dropped.
 
+**Between pages,** a printer is dropped after 60 s of silence, which only begin once its paper has
+stopped, even if it sends a line before then. That's taken to be two bands' printing time after `done`,
+by the figures that the sheet was planned with. A sheet of one band has yet to start at `done`, so it
+gets one band's time, a round trip and the time to send `start`.
+
 **A frame** has these fields, which are big-endian:
 
 | Bytes | Field |
@@ -234,4 +239,5 @@ printer makes the parser panic.
   line, and enlarges heavy bands in the right place.
 - That a shutdown lets a started sheet finish (rule 12), and closes every other caller in time.
 - That a server that's short of memory says `busy` (rule 14), on the built server with 16 to 128 MiB.
-- Time limits, `--page-mib`, and many printers at once.
+- That a printer may be silent for a minute after its paper stops, and is then dropped.
+- Other time limits, `--page-mib`, and many printers at once.

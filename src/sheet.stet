@@ -47,6 +47,12 @@ pub fn Sheet.moving_time(self) -> Duration {
   (starting_ns + @loads.size * @pace.band_ns).ceil_div(1000) * 1us
 }
 
+// How long the paper may go on moving after the last report. That comes once the last band but one
+// has begun to print, or before the start if there's only one.
+pub fn Sheet.trailing_time(self) -> Duration {
+  if @loads.size == 1 { @moving_time() } else { (2 * @pace.band_ns).ceil_div(1000) * 1us }
+}
+
 // How to choose a band's encoding. Small frames make the most of the link and the memory, but a
 // printer with a fast link and a slow processor may only keep up with frames that decode quickly.
 type Preference = smallest | quickest

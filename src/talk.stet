@@ -41,8 +41,10 @@ pub fn handle_connection(edit connection: Connection, memory: Budget) {
 }
 
 fn answer_requests(edit connection: Connection, memory: Budget) {
-  var described: Printer? = none
+  var described: Printer? = none, paper_stops_at = Clock.monotonic()
   loop {
+    // A printer can't ask for its next page while its paper is moving, so that isn't silence.
+    connection.idle_timeout = options.idle_timeout + max(paper_stops_at - Clock.monotonic(), 0s)
     connection.mark_idle()
     match protocol.parse_request(connection.read_line(max_line_size)) {
       :printer(printer) => {
@@ -51,15 +53,23 @@ fn answer_requests(edit connection: Connection, memory: Budget) {
       }
       :page(page) => {
         printer = described else fail Violation.no_printer
-        queue_page(edit connection, page, printer, memory) catch NoRoom(_) {
+        stops_at = queue_page(edit connection, page, printer, memory) catch NoRoom(_) {
           send(edit connection, "refused reason=busy\n")
+          continue
         }
+
+        paper_stops_at = stops_at else paper_stops_at
       }
     }
   }
 }
 
-fn queue_page(edit connection: Connection, page: Page, printer: Printer, memory: Budget) {
+fn queue_page(
+  edit connection: Connection,
+  page: Page,
+  printer: Printer,
+  memory: Budget,
+) -> MonotonicTime? {
   // A page that's over the allowance runs by itself, but one that's over the capacity can't.
   if budget.peak(page, printer.band_rows) > memory.capacity { fail NoRoom {} }
 
@@ -81,7 +91,7 @@ fn print_when_free(
   printer: Printer,
   memory: Budget,
   deadline: MonotonicTime,
-) {
+) -> MonotonicTime? {
   run_when_free("allowance", budget.charge(page), memory.allowance, deadline, () => {
     run_when_free(
       "capacity",
@@ -105,7 +115,8 @@ fn run_when_free<R, E>(
     else fail NoRoom {}
 }
 
-fn print_page(edit connection: Connection, page: Page, printer: Printer) {
+// Returns when the sheet's paper will have stopped, or none if the page was refused.
+fn print_page(edit connection: Connection, page: Page, printer: Printer) -> MonotonicTime? {
   claim before sheet.prepare(_, planned_for) { planned_for == printer }
   claim before prepare_page(drawn, planned_for) { drawn == page and planned_for == printer }
 
@@ -123,7 +134,8 @@ fn print_page(edit connection: Connection, page: Page, printer: Printer) {
   }
 
   prepared = prepare_page(page, printer) catch Shortfall(shortfall) {
-    return send(edit connection, "refused reason={shortfall.name}\n")
+    send(edit connection, "refused reason={shortfall.name}\n")
+    return none
   }
 
   if prepared.notice is some(reason) {
@@ -139,6 +151,7 @@ fn print_page(edit connection: Connection, page: Page, printer: Printer) {
   tasks.limit_waits(time_limit, () => send_sheet(edit connection, prepared.sheet, deadline))
   (connection.read_timeout, connection.write_timeout) = (none, none)
   connection.evict_when_full = options.evict_when_full
+  Clock.monotonic() + prepared.sheet.trailing_time()
 }
 
 // The whole page is encoded before any of it is sent, and on another thread, so that this one is
