@@ -92,14 +92,11 @@ fn print_when_free(
   memory: Budget,
   deadline: MonotonicTime,
 ) -> MonotonicTime? {
-  run_when_free("allowance", budget.charge(page), memory.allowance, deadline, () => {
-    run_when_free(
-      "capacity",
-      budget.peak(page, printer.band_rows),
-      memory.capacity,
-      deadline,
-      () => { print_page(edit connection, page, printer) },
-    )
+  (charge, peak) = (budget.charge(page), budget.peak(page, printer.band_rows))
+  run_when_free("allowance", charge, memory.allowance, deadline, () => {
+    run_when_free("capacity", peak, memory.capacity, deadline, () => {
+      print_page(edit connection, page, printer)
+    })
   })
 }
 
