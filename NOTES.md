@@ -1,10 +1,10 @@
 # Notes
 
 ## Open questions
-- Is a shorter lead right when the spare bands don't fit? The ticket's lead, the smallest plus
-  `spare`, can be more than the memory holds, and only band 0 is freed before the start. Sending them
-  would break rule 2, waiting for room would never end, and rule 9 forbids refusing or reducing the
-  page. So the printer gets as many as fit, and `lead` says so. No notice says that it got fewer.
+- May a silent printer be kept a little longer after a sheet of one band? Its `start` and `done` are
+  sent together, so on a slow link its paper can stop over two bands' time after that. The minute of
+  silence then can't both begin when the paper stops and end within 60 s and two bands of sending
+  `done`. It begins when the paper stops, which is at most 16 s later.
 
 ## Rules that must always hold
 These hold for mixed sheets too, whose bands have two scales.
@@ -47,6 +47,9 @@ These hold for mixed sheets too, whose bands have two scales.
 - One address may hold half of `--page-mib`, and half of the pages' part of the process's memory. A
   page that's larger than its share runs by itself. A page is still prepared, and counts toward that
   share, if its printer hangs up while it waits. It counts for the same with `mixed=1`.
+- `busy` is the answer to a page. The server takes one connection for each 40 KiB of the process's
+  memory at most, and tells any more `error server full`. When memory is short, it may say that to a
+  caller that has stalled partway through a line too.
 - A printer is dropped if its sheet takes 60 s more than twice the time for all its sending, round
   trips, decoding and printing. If buffering has left too little of that limit to print in, it's
   dropped before the start.

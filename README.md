@@ -18,10 +18,10 @@ keep the text sharper than a photo that has to be reduced, and for *spare* bands
 `height` × (3 × bytes in a row + 256) bytes of it. There's no sign-in.
 
 Whatever `--page-mib` says, pages also have to fit in half of the process's memory, which is
-`STET_MEMORY`, or else the container's or the machine's. There, a page counts for 8 raw bands and 16 ×
-`width` bytes more. That's 14.6 MiB for the A4 page below, and up to 142 MiB for the largest. A page
-waits up to 30 s for room, and is then refused as `busy`. One that's over that half by itself is
-refused at once. If a crowd of connections leaves less room than that, a page that runs out waits too.
+`STET_MEMORY`, or else the container's or the machine's. There, a page counts for 8 raw bands and
+16 × `width` bytes more, which makes 14.6 MiB for the A4 page below, and up to 142 MiB for the largest.
+A page that's over that half by itself is refused as `busy` at once. Any other waits up to 30 s for
+room first, as does one that runs out of memory because a crowd of connections holds the rest.
 
 After SIGTERM or SIGINT, no sheet starts. One that has started is fed to `done`, within its usual time
 limit, and every other caller is closed within 30 s. The server exits with 0 when they're all gone, so
