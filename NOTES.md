@@ -1,47 +1,34 @@
 # Notes
 
-## Open questions
-- May a silent printer be kept a little longer after a sheet of one band? Its `start` and `done` are
-  sent together, so on a slow link its paper can stop over two bands' time after that. The minute of
-  silence then can't both begin when the paper stops and end within 60 s and two bands of sending
-  `done`. It begins when the paper stops, which is at most 16 s later.
-
 ## Rules that must always hold
 These hold for mixed sheets too, whose bands have two scales.
 
 1. My sheet starts only when every later band is predicted to arrive and decode in time.
 2. I'm never sent more than my memory holds, even if I run slower than I said.
 3. Each band decodes to exactly its strip of the page at its scale, without any other band.
-4. A band that was damaged on the way is noticed, and not printed, at its own scale or any other.
+4. A band that was damaged on the way is noticed, and not printed, at its own scale or any other. My
+   printer takes bands only in order, and only for a sheet of the size and scale that it should have.
 5. My page loses resolution only if it can't keep up in the encodings that are tried, and then I'm
    told.
-6. My sheet doesn't wait for more bands than it needs, in the encodings that were chosen, and the
-   spare ones that I asked for.
-7. Saying `mixed=1` never makes any part of my page coarser, and never gets it refused.
-8. With `mixed=1`, a page that would be reduced and has both light and heavy bands gets the best
+6. The `lead` that I'm told is exactly the number of bands that I'm sent before `start`. It's as many
+   as my sheet needs in the encodings that were chosen, plus the spare ones that I asked for, which
+   stop short only where the page ends or my memory is full. Asking for them never changes a frame
+   of my page or its notice, and never gets it refused.
+7. With `mixed=1`, a page that would be reduced and has both light and heavy bands gets the best
    pair of scales that keeps up, if there is one. Any other page is answered as with `mixed=0`.
-9. Asking for spare bands never changes a frame of my page or its notice, and never gets it refused.
-10. My sheet never starts with fewer bands than with `spare=0`. It gets all the spare ones that I
-    asked for, unless the page ends or my memory is full first.
-11. The `lead` that I'm told is exactly the number of bands that I'm sent before `start`.
-12. Once my sheet has started, an orderly shutdown never cuts it off.
-13. My printer takes bands only in order, and only for a sheet of the size and scale that it should
-    have.
-14. A server that's short of memory tells me `busy`, and doesn't hang up on me.
+   Asking never makes any part of my page coarser, and never gets it refused.
+8. Once my sheet has started, an orderly shutdown never cuts it off.
+9. A server that's short of memory tells me `busy`, and doesn't hang up on me.
 
 ## Other rules
-- An encoding that doesn't fit the printer, or takes longer to decode than a band takes to print,
-  is used only if the band has no better one.
-- At each resolution, or pair of them, the server tries every band in its smallest encoding, and
-  then every band in the one that's quickest to send and decode. It tries no other mix of encodings
-  and no other band height, so a page that only those would save is reduced.
+- At each resolution, or pair of them, the smallest encodings are tried before the quickest, and no
+  other band height is tried. An encoding that doesn't fit the printer, or takes longer to decode
+  than a band takes to print, is used only if the band has no better one.
 - A page that can't keep up at an eighth of the resolution is refused.
 - Memory is set aside for two decoded bands of the sheet's `band_rows`, even for a page with fewer
   rows than that, and the page is reduced if they don't fit.
-- A reduced band has the printer's `band_rows` divided by the scale, rounded up.
 - A reduced page is dithered, so gray keeps its tone and a thin line across or down turns dotted. A
   slanted or very short one may vanish.
-- A notice gives the reason why full resolution failed. A refusal gives the reason for an eighth.
 - Whether a band is heavy doesn't depend on which encodings the printer could use. A packed payload
   has at least 2 bytes, so a band of under 8 bytes is heavy even if it's blank.
 - One address may hold half of `--page-mib`, and half of the pages' part of the process's memory. A
@@ -59,5 +46,5 @@ These hold for mixed sheets too, whose bands have two scales.
 - The plan has no margin for a busy server. `round_trip_ns` covers its delay in answering a report,
   but nothing covers a pause between two writes, and no sheet is refused for lack of processor time.
 - Pages are drawn from a kind, a size and a seed. Nothing is uploaded or saved.
-- Lines have no check but TCP's own. Damage to a `sheet` line's `lead`, or to a notice's `heavy`,
-  `heavy_bands` or `reason`, goes unnoticed, and doesn't change the picture.
+- Damage to a `sheet` line's `lead`, or to a notice's `heavy`, `heavy_bands` or `reason`, goes
+  unnoticed, and doesn't change the picture.

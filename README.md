@@ -186,31 +186,29 @@ sheet from starting. Reading the request is only tested, and so is the text of t
    - Reading the lines between the frames is only tested.
 4. **A frame with any one byte changed is noticed** by the reference reader, even if that's the marker,
    the zoom or part of the size. It never passes for a band or a line, and is refused by the time its
-   last byte arrives.
+   last byte arrives. The reference printer (src/intake.stet) takes just the sheet that it should,
+   and takes a band exactly when it's that sheet's next. Every sheet that the server works out passes
+   those tests.
    - Damage to several bytes, and lost or added bytes, aren't covered. Lines have no check.
+   - The proof begins with a line's numbers, and reading them from the line is only tested.
 5. **A page gets the best resolution that keeps up,** or a better one. Here a page *keeps up* if no
    band would be late with all of them in their smallest encodings, or with all in their quickest, out
    of those that fit and decode in time. A sheet comes after a notice exactly when it's reduced or
    mixed. A notice's reason is the one defined above for full resolution, and the reason that's worked
    out for a refusal is the one for an eighth.
    - Other mixes of encodings aren't tried.
-6. **The scheduler finds the smallest safe lead** for a given set of frames, if there is one.
-   - That the sheet then uses that lead, and so doesn't start needlessly late, is only tested.
-7. **`mixed=1` does no harm.** A page that gets a sheet without it gets one with it, in which no band
-   is coarser.
-8. **A sheet is mixed whenever it should be,** with the best pair of scales that keeps up in the sense
+6. **The `sheet` line's `lead` is the number of bands between that line and `start`.** The scheduler
+   finds the smallest safe lead for a given set of frames, if there is one. With `spare`, the lead is
+   that of `spare=0` plus the spare bands, and no more. It only falls short of that if it's the whole
+   page or the next band wouldn't fit, and it's never below that of `spare=0`. The page gets the same
+   frames, sizes and notice as with `spare=0`, or the same refusal.
+   - It's only tested that a sheet with `spare=0` uses the scheduler's lead, and so doesn't start
+     needlessly late.
+7. **A sheet is mixed whenever it should be,** with the best pair of scales that keeps up in the sense
    of rule 5, or a better one, and its notice has those scales and the number of heavy bands. It's
    only mixed if the printer asked and the page has both light and heavy bands. Any other page gets
-   the same answer as with `mixed=0`.
-9. **`spare` changes only when the sheet starts.** A page gets the same frames, sizes and notice as
-   with `spare=0`, or the same refusal.
-10. **The lead is that of `spare=0` plus the spare bands,** and no more. It only falls short of that
-    if it's the whole page or the next band wouldn't fit, and it's never below that of `spare=0`.
-11. **The `sheet` line's `lead` is the number of bands between that line and `start`.**
-
-For rule 13, **the reference printer (src/intake.stet) takes just the sheet that it should,** and takes
-a band exactly when it's that sheet's next. Every sheet that the server works out passes those tests.
-The proof begins with a line's numbers, and reading them from the line is only tested.
+   the same answer as with `mixed=0`. A page that gets a sheet without `mixed=1` gets one with it, in
+   which no band is coarser.
 
 During a sheet, no band is skipped or sent twice, and the server acts on just the reports that it has
 read. Working out the answer for a drawn page always ends, without a panic, and no line from a
@@ -237,7 +235,7 @@ printer makes the parser panic.
 - That the frames follow the format above, by hand-worked cases and the pretend printer's decoder.
 - That the pretend printer notices a damaged byte, a frame that's out of place and a wrong `sheet`
   line, and enlarges heavy bands in the right place.
-- That a shutdown lets a started sheet finish (rule 12), and closes every other caller in time.
-- That a server that's short of memory says `busy` (rule 14), on the built server with 16 to 128 MiB.
+- That a shutdown lets a started sheet finish (rule 8), and closes every other caller in time.
+- That a server that's short of memory says `busy` (rule 9), on the built server with 16 to 128 MiB.
 - That a printer may be silent for a minute after its paper stops, and is then dropped.
 - Other time limits, `--page-mib`, and many printers at once.
