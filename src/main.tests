@@ -4,51 +4,37 @@ import sim
 import tasks
 import server/scenarios { HostProcess, checkpoint, close, send_sigterm, wait, write_bytes }
 import ./band { Band }
+import ./client { describe, exchange, printer_line, send, send_last }
 import ./model_printer { Printout }
 import ./page { Kind, Page }
 import ./plain
 import ./printer { Printer }
-
-const costs = "setup_ns=0 read_ns=0 raw_ns=0 runs_ns=0 changes_ns=0"
-const hello = "printer link=1000 round_trip_ns=0 memory=1000 band_rows=2 row_ns=1000000 {costs}\n"
+import ./samples { a4, pretend, report, small, tiny }
 
 fn with_server(scenario: fn()) {
   scenarios.run(main, settings: ["--listen", "127.0.0.1:8090", "--page-mib", "1"], scenario)
 }
 
-// Sends text on the named connection, which stays open, and returns what arrives within a second.
-fn exchange(connection: Str, text: Str) -> List<u8> {
-  copy write_bytes(connection, text, 1s).bytes()
-}
-
-fn send(connection: Str, text: Str) -> Text { exchange(connection, text).utf8_lossy() }
-
-// Sends text that should end the connection, and returns the server's last words.
-fn send_last(connection: Str, text: Str) -> Text {
-  reply = write_bytes(connection, text, 1s)
-  expect reply.is_closed()
-  reply.bytes().utf8_lossy()
-}
-
 test "a printer describes itself, and a bad line closes the connection" with scenarios {
   with_server(() => {
-    expect send("a", hello) == "ok\n"
-    expect send_last("a", "printer link=0\n{hello}") == "error link is missing or out of range\n"
+    describe("a", tiny)
+    expect send_last("a", "printer link=0\n{printer_line(tiny)}")
+      == "error link is missing or out of range\n"
     expect send_last("b", "{"x".repeat(1025)}\n") == "error line too long\n"
   })
 }
 
 test "a mistake about mixed closes the connection" with scenarios {
-  asking = hello.replace("band_rows=2", "FIELDS")
+  (uneven, even) = (Printer { ..tiny, band_rows: 60 }, Printer { ..tiny, band_rows: 64 })
   with_server(() => {
-    expect send_last("a", asking.replace("FIELDS", "band_rows=60 mixed=1"))
+    expect send_last("a", printer_line(uneven, "mixed=1"))
       == "error band_rows must be a multiple of 8 with mixed=1\n"
-    expect send_last("b", asking.replace("FIELDS", "band_rows=64 mixed=2"))
+    expect send_last("b", printer_line(even, "mixed=2"))
       == "error mixed is missing or out of range\n"
-    expect send_last("c", asking.replace("FIELDS", "band_rows=64 mixed=1 mixed=1"))
+    expect send_last("c", printer_line(even, "mixed=1 mixed=1"))
       == "error unknown or repeated field\n"
-    expect send("d", asking.replace("FIELDS", "band_rows=60 mixed=0")) == "ok\n"
-    expect send("d", asking.replace("FIELDS", "band_rows=64 mixed=1")) == "ok\n"
+    describe("d", uneven, "mixed=0")
+    describe("d", even, "mixed=1")
   })
 }
 
@@ -60,7 +46,7 @@ test "a mistake about spare closes the connection" with scenarios {
     ("spare=2 spare=2", "unknown or repeated field"),
   )
   with_server(() => {
-    expect send_last("a", hello.replace("\n", " {fields}\n")) == "error {error}\n"
+    expect send_last("a", printer_line(tiny, fields)) == "error {error}\n"
   })
 }
 
@@ -72,10 +58,12 @@ fn blank_frame(index: u16) -> List<u8> {
 // It has three bands, whose frames have 18 bytes.
 const blank_page = "page kind=blank width=80 height=6 seed=0\n"
 
+// One of those frames arrives in 3 ms and prints in 2 ms, so only the last can follow the start.
+const brisk = Printer { ..tiny, link: 6000 }
+
 test "a whole page, message by message" with scenarios {
   with_server(() => {
-    // A frame arrives in 3 ms and a band prints in 2 ms, so only the last can follow the start.
-    expect send("a", hello.replace("link=1000", "link=6000")) == "ok\n"
+    describe("a", brisk)
     for _ in 0..2 {
       header = "sheet width=80 height=6 scale=1 band_rows=2 bands=3 lead=2\n"
       expect exchange("a", blank_page) == concat([header, blank_frame(0), blank_frame(1)])
@@ -87,12 +75,8 @@ test "a whole page, message by message" with scenarios {
   })
 }
 
-// It has six bands. Without spare ones, the printer of `asking_for` needs a lead of three.
+// It has six bands. Without spare ones, `brisk` needs a lead of three.
 const longer_page = "page kind=blank width=80 height=12 seed=0\n"
-
-fn asking_for(spare: Int) -> Text {
-  hello.replace("link=1000", "link=6000").replace("\n", " spare={spare}\n")
-}
 
 // The sheet's line for `longer_page`, and its first `sent` frames.
 fn opening(lead: Int, sent: Size) -> List<u8> {
@@ -102,7 +86,7 @@ fn opening(lead: Int, sent: Size) -> List<u8> {
 
 test "the start waits for the spare bands too" with scenarios {
   with_server(() => {
-    expect send("a", asking_for(2)) == "ok\n"
+    describe("a", Printer { ..brisk, spare: 2 })
     expect exchange("a", longer_page) == opening(5, 5)
     expect send("a", "got 0\nfreed 0\ngot 1\ngot 2\ngot 3\n") == ""
     expect exchange("a", "got 4\n") == concat(["start\n", blank_frame(5)])
@@ -113,7 +97,7 @@ test "the start waits for the spare bands too" with scenarios {
 test "the lead is never more than the sheet's bands" with scenarios {
   (spare, lead) = each((0, 3), (3, 6), (4, 6), (20_480, 6))
   with_server(() => {
-    expect send("a", asking_for(spare)) == "ok\n"
+    describe("a", brisk, "spare={spare}")
     expect exchange("a", longer_page) == opening(lead, lead)
   })
 }
@@ -122,7 +106,7 @@ test "a printer gets only the spare bands that its memory holds, and is told tha
     with scenarios {
   with_server(() => {
     // There's room for three frames, so the fourth has to wait for band 0's place.
-    expect send("a", asking_for(each(1, 2, 20_480)).replace("memory=1000", "memory=94")) == "ok\n"
+    describe("a", Printer { ..brisk, memory: 94, spare: each(1, 2, 20_480) })
     expect exchange("a", longer_page) == opening(4, 3)
     expect send("a", "got 0\ngot 1\ngot 2\n") == ""
     expect exchange("a", "freed 0\n") == blank_frame(3)
@@ -132,7 +116,7 @@ test "a printer gets only the spare bands that its memory holds, and is told tha
 
 test "a page that can't keep up comes at a lower resolution, after a notice" with scenarios {
   with_server(() => {
-    expect send("a", hello.replace("memory=1000", "memory=57")) == "ok\n"
+    describe("a", Printer { ..tiny, memory: 57 })
     expect send("a", "page kind=noise width=80 height=2 seed=0\n").starts_with(
       "notice reduced scale=2 reason=memory\nsheet width=40 height=1 scale=2 band_rows=1 bands=1 lead=1\n"
     )
@@ -140,21 +124,22 @@ test "a page that can't keep up comes at a lower resolution, after a notice" wit
 }
 
 test "a sheet is mixed only if the latest printer line asks for that" with scenarios {
-  figures = hello.replace("link=1000", "link=15000").replace("band_rows=2", "band_rows=8")
+  unasked = Printer { ..tiny, link: 15_000, band_rows: 8 }
+  asked = Printer { ..unasked, mixed: true }
   page = "page kind=report width=320 height=400 seed=1\n"
   with_server(() => {
-    expect send("a", figures.replace("\n", " mixed=1\n")) == "ok\n"
+    describe("a", asked)
     expect send("a", page).starts_with("notice mixed light=1 heavy=2 heavy_bands=26 reason=link\n")
-    expect send("b", figures.replace("\n", " mixed=1\n") + figures) == "ok\nok\n"
+    expect send("b", printer_line(asked) + printer_line(unasked)) == "ok\nok\n"
     expect send("b", page).starts_with("notice reduced scale=2 reason=link\n")
   })
 }
 
 test "a page that can't be printed is refused, and the printer may go on" with scenarios {
   with_server(() => {
-    expect send("a", hello.replace("memory=1000", "memory=10")) == "ok\n"
+    describe("a", Printer { ..tiny, memory: 10 })
     expect send("a", blank_page) == "refused reason=memory\n"
-    expect send("a", hello) == "ok\n"
+    describe("a", tiny)
     expect send("a", blank_page).starts_with("sheet ")
   })
 }
@@ -164,7 +149,7 @@ test "a message that's out of turn closes the connection" with scenarios {
     expect send_last("a", blank_page) == "error describe the printer first\n"
     expect send_last("b", "got 0\n") == "error unknown command\n"
 
-    _ = send("c", hello + blank_page)
+    _ = send("c", printer_line(tiny) + blank_page)
     expect send_last("c", each("freed 0\n", "got 1\n", blank_page)) == "error unexpected report\n"
   })
 }
@@ -173,14 +158,14 @@ test "a message that's out of turn closes the connection" with scenarios {
 
 // Takes `blank_page` as far as the last report before the start.
 fn buffer_blank_page(connection: Str) {
-  expect send(connection, hello.replace("link=1000", "link=6000")) == "ok\n"
+  describe(connection, brisk)
   expect send(connection, blank_page).starts_with("sheet ")
   expect send(connection, "got 0\nfreed 0\n") == ""
 }
 
 test "a printer on a slow link may be silent for as long as its bands take" with scenarios {
   with_server(() => {
-    expect send("a", hello.replace("link=1000", "link=1")) == "ok\n"
+    describe("a", Printer { ..tiny, link: 1 })
     expect send("a", "page kind=noise width=400 height=2 seed=0\n").starts_with("sheet ")
     wait(200s)
     expect send("a", "got 0\nfreed 0\n") == "start\ndone\n"
@@ -189,8 +174,7 @@ test "a printer on a slow link may be silent for as long as its bands take" with
 
 test "a printer on a slow link may be silent for as long as its lines take" with scenarios {
   with_server(() => {
-    expect send("a", hello.replace("link=1000", "link=1").replace("memory=1000", "memory=21"))
-      == "ok\n"
+    describe("a", Printer { ..tiny, link: 1, memory: 21 })
     reply = exchange("a", "page kind=blank width=16 height=1 seed=0\n")
     expect reply.starts_with("notice ")
     wait(reply.size * 1s)
@@ -203,10 +187,9 @@ test "a printer isn't dropped for taking the time that its figures allow" (seed:
   var rng = random.new(seed)
   (link, memory, width) = (rng.between(1, 3), rng.between(21, 40), rng.between(1, 64))
   (round_trip, setup) = (rng.below(3), rng.below(3))
-  figures = "printer link={link} round_trip_ns={round_trip}000000000 memory={memory} band_rows=2 "
-    + "row_ns=1000000 {costs.replace("setup_ns=0", "setup_ns={setup}000000000")}\n"
+  (round_trip_ns, setup_ns) = (round_trip * 1_000_000_000, setup * 1_000_000_000)
   with_server(() => {
-    expect send("a", figures) == "ok\n"
+    describe("a", Printer { ..tiny, link, round_trip_ns, memory, setup_ns })
     reply = exchange("a", "page kind={kind.name} width={width} height=2 seed={seed}\n")
     wait(reply.size * 1s / link + (round_trip + setup) * 1s)
     expect send("a", "got 0\nfreed 0\n") == "start\ndone\n"
@@ -228,8 +211,7 @@ type Outcome = printed | printed_and_shut_down | not_started | spoiled
 // The printer has room for one frame. It stalls before its first report, and then keeps to its
 // figures in the scene's own time.
 fn print_after_stall(stall: Duration, bands: Int, band_time: Duration) -> Outcome {
-  figures = hello.replace("memory=1000", "memory=58")
-  expect send("a", figures.replace("row_ns=1000000", "row_ns={band_time.micros() * 500}")) == "ok\n"
+  describe("a", Printer { ..tiny, memory: 58, row_ns: band_time.micros() * 500 })
   expect send("a", blank_page.replace("height=6", "height={2 * bands}")).contains(" lead=1\n")
   wait(stall)
 
@@ -271,11 +253,11 @@ test "a sheet that's started is finished, however long it took to buffer" (seed:
 test "a printer may be silent for a minute between pages, but no longer" with scenarios {
   with_server(() => {
     // This sheet had a limit of several minutes, which ends with it.
-    expect send("a", hello.replace("link=1000", "link=1")) == "ok\n"
+    describe("a", Printer { ..tiny, link: 1 })
     expect send("a", "page kind=noise width=400 height=2 seed=0\n").starts_with("sheet ")
     expect send("a", "got 0\nfreed 0\n") == "start\ndone\n"
     wait(59s)
-    expect send("a", hello) == "ok\n"
+    describe("a", tiny)
     wait(61s)
     expect send_last("a", "") == ""
   })
@@ -285,7 +267,7 @@ test "one address gets only half of the server's memory" with scenarios {
   with_server(() => {
     // Each of these takes just under a quarter of the mebibyte.
     for name in ["a", "b", "c"] {
-      expect send(name, hello.replace("band_rows=2", "band_rows=64")) == "ok\n"
+      describe(name, Printer { ..tiny, band_rows: 64 })
       reply = send(name, "page kind=blank width=8 height=1000 seed=0\n")
       expect reply.starts_with("sheet ") == (name != "c")
     }
@@ -299,9 +281,7 @@ test "a page waits for the server's memory, which a printer frees by hanging up"
   with_server(() => {
     // Two of these don't fit in the server's mebibyte.
     long_page = "page kind=blank width=8 height=3000 seed=0\n"
-    for name in ["a", "b"] {
-      expect send(name, hello.replace("band_rows=2", "band_rows=64")) == "ok\n"
-    }
+    for name in ["a", "b"] { describe(name, Printer { ..tiny, band_rows: 64 }) }
 
     expect send("a", long_page).starts_with("sheet ")
     expect send("b", long_page) == ""
@@ -331,7 +311,7 @@ test "a page waits for room in the process, of which one address gets only its h
     // Each of these takes just under a quarter of the pages' mebibyte.
     page = "page kind=blank width=8 height=1000 seed=0\n"
     for name in ["a", "b", "c"] {
-      expect send(name, hello.replace("band_rows=2", "band_rows=64")) == "ok\n"
+      describe(name, Printer { ..tiny, band_rows: 64 })
       expect send(name, page).starts_with("sheet ") == (name != "c")
     }
 
@@ -349,7 +329,7 @@ test "a page waits for room in the process, of which one address gets only its h
 test "a page that the process could never hold is refused at once" with scenarios {
   with_small_process(() => {
     // These come to just over and just under a mebibyte.
-    expect send("a", hello.replace("band_rows=2", "band_rows=64")) == "ok\n"
+    describe("a", Printer { ..tiny, band_rows: 64 })
     expect send("a", "page kind=blank width=8 height=4047 seed=0\n") == "refused reason=busy\n"
     expect send("a", "page kind=blank width=8 height=4046 seed=0\n").starts_with("sheet ")
   })
@@ -430,14 +410,14 @@ test "a sheet is finished if it started before the signal, and otherwise never s
 type Holdup = silent | idle | sending_a_line | buffering | not_reading | queued | after_a_sheet
 
 fn hold_up(connection: Str, holdup: Holdup) {
-  roomy = "printer link=1 round_trip_ns=0 memory=1000000 band_rows=64 row_ns=1000000 {costs}\n"
+  roomy = Printer { ..tiny, link: 1, memory: 1_000_000, band_rows: 64 }
   match holdup {
     :silent => _ = send(connection, "")
-    :idle => expect send(connection, hello) == "ok\n"
-    :sending_a_line => expect send(connection, "{hello}pri") == "ok\n"
+    :idle => describe(connection, tiny)
+    :sending_a_line => expect send(connection, "{printer_line(tiny)}pri") == "ok\n"
     :buffering => buffer_blank_page(connection)
     :not_reading => {
-      expect send(connection, roomy) == "ok\n"
+      describe(connection, roomy)
       _ = scenarios.write_bytes_until(
         connection,
         "page kind=noise width=4000 height=250 seed=0\n",
@@ -448,8 +428,8 @@ fn hold_up(connection: Str, holdup: Holdup) {
     :queued => {
       // It has several pages to wait for, and they don't fit beside the first caller's.
       long_page = "page kind=blank width=8 height=1900 seed=0\n"
-      expect send("first", roomy + long_page).starts_with("ok\nsheet ")
-      expect send(connection, roomy + long_page.repeat(5)) == "ok\n"
+      expect send("first", printer_line(roomy) + long_page).starts_with("ok\nsheet ")
+      expect send(connection, printer_line(roomy) + long_page.repeat(5)) == "ok\n"
     }
     :after_a_sheet => {
       buffer_blank_page(connection)
@@ -484,7 +464,7 @@ test "any other caller is closed within 30 s, whether or not a sheet is moving" 
 
 test "a shutdown doesn't wait for an idle printer" with scenarios {
   with_server(() => {
-    expect send("a", hello) == "ok\n"
+    describe("a", tiny)
     since = checkpoint()
     send_sigterm()
     expect since.exit_codes() == [0]
@@ -494,22 +474,6 @@ test "a shutdown doesn't wait for an idle printer" with scenarios {
 }
 
 // ## Whole pages, on a model of a printer
-
-// A band of `report` has 320 bytes, and prints in 8 ms.
-const small = Printer {
-  link: 18_000,
-  round_trip_ns: 2_000_000,
-  memory: 6000,
-  band_rows: 8,
-  row_ns: 1_000_000,
-  setup_ns: 100_000,
-  read_ns: 1000,
-  raw_ns: 500,
-  runs_ns: 2000,
-  changes_ns: 4000,
-}
-
-const report = Page { kind: :report, width: 320, height: 400, seed: 1 }
 
 fn expect_good_print(printout: Printout, printer: Printer, page: Page) {
   expect printout.lines.last_items(2) == ["start", "done"]
@@ -758,22 +722,6 @@ test "each sort of sheet gets its spare bands, until the memory is full" with sc
 
 // ## A4 pages, with the figures of demo/printer.py
 
-const pretend = Printer {
-  link: 250_000,
-  round_trip_ns: 20_000_000,
-  memory: 1_000_000,
-  band_rows: 64,
-  row_ns: 450_000,
-  setup_ns: 200_000,
-  read_ns: 20,
-  raw_ns: 10,
-  runs_ns: 60,
-  changes_ns: 120,
-  mixed: true,
-}
-
-const a4 = Page { kind: :report, width: 4960, height: 7016, seed: 1 }
-
 fn print_in_time(printer: Printer, page: Page, notice: Str, header: Str) -> Printout {
   printout = model_printer.print("a", printer, printer, page)
   expect printout.lines == [notice, header, "start", "done"].map(line => copy line)
@@ -793,13 +741,13 @@ test "a report keeps its text sharp, and its photo is as it would be without mix
   set_time_limit(120s)
   with_server(() => {
     mixed = print_in_time(
-      Printer { ..pretend, memory: 300_000 },
+      Printer { ..pretend, memory: 300_000, mixed: true },
       a4,
       "notice mixed light=1 heavy=2 heavy_bands=28 reason=link",
       "sheet width=4960 height=7016 scale=1 band_rows=64 bands=110 lead=1",
     )
     reduced = print_in_time(
-      Printer { ..pretend, memory: 300_000, mixed: false },
+      Printer { ..pretend, memory: 300_000 },
       a4,
       "notice reduced scale=2 reason=link",
       "sheet width=2480 height=3508 scale=2 band_rows=32 bands=110 lead=1",
@@ -828,7 +776,7 @@ test "a slow link gets sharp text after a longer lead" with scenarios {
   (link, memory, heavy, lead) = each((50_000, 320_000, 2, 58), (30_000, 200_000, 4, 49))
   with_server(() => {
     _ = print_in_time(
-      Printer { ..pretend, link, memory },
+      Printer { ..pretend, link, memory, mixed: true },
       a4,
       "notice mixed light=1 heavy={heavy} heavy_bands=28 reason=link",
       "sheet width=4960 height=7016 scale=1 band_rows=64 bands=110 lead={lead}",
@@ -840,7 +788,7 @@ test "light bands are reduced too if two full ones don't fit" with scenarios {
   set_time_limit(120s)
   with_server(() => {
     printout = print_in_time(
-      Printer { ..pretend, band_rows: 256, link: 60_000, memory: 262_144 },
+      Printer { ..pretend, band_rows: 256, link: 60_000, memory: 262_144, mixed: true },
       a4,
       "notice mixed light=2 heavy=4 heavy_bands=7 reason=memory",
       "sheet width=2480 height=3508 scale=2 band_rows=128 bands=28 lead=10",
@@ -852,7 +800,7 @@ test "light bands are reduced too if two full ones don't fit" with scenarios {
 test "a mixed sheet may have ragged edges" with scenarios {
   with_server(() => {
     printout = print_in_time(
-      Printer { ..pretend, band_rows: 32, link: 30_000, memory: 24_000 },
+      Printer { ..pretend, band_rows: 32, link: 30_000, memory: 24_000, mixed: true },
       Page { ..a4, width: 1001, height: 1403, seed: 3 },
       "notice mixed light=1 heavy=2 heavy_bands=12 reason=link",
       "sheet width=1001 height=1403 scale=1 band_rows=32 bands=44 lead=18",
@@ -863,7 +811,6 @@ test "a mixed sheet may have ragged edges" with scenarios {
   })
 }
 
-const unmixed = Printer { ..pretend, mixed: false }
 const full_a4 = "sheet width=4960 height=7016 scale=1 band_rows=64 bands=110"
 
 // `lines` are those before `start`. Returns the lead that the same connection then gets unasked.
@@ -877,16 +824,16 @@ fn print_a4_with_spare(printer: Printer, lines: Str) -> Int {
 test "a sheet has spare bands only if the latest printer line asks for them" with scenarios {
   set_time_limit(120s)
   with_server(() => {
-    expect print_a4_with_spare(Printer { ..unmixed, spare: 4 }, "{full_a4} lead=58") == 54
+    expect print_a4_with_spare(Printer { ..pretend, spare: 4 }, "{full_a4} lead=58") == 54
   })
 }
 
 test "spare bands save a sheet whose link is slower than it said" with scenarios {
   set_time_limit(120s)
-  slower = Printer { ..unmixed, link: 200_000 }
+  slower = Printer { ..pretend, link: 200_000 }
   with_server(() => {
-    asked = model_printer.print("a", Printer { ..unmixed, spare: 4 }, slower, a4)
-    unasked = model_printer.print("a", unmixed, slower, a4)
+    asked = model_printer.print("a", Printer { ..pretend, spare: 4 }, slower, a4)
+    unasked = model_printer.print("a", pretend, slower, a4)
     expect asked.lines == ["{full_a4} lead=58", "start", "done"] and asked.late_bands == 0
     expect unasked.late_bands > 0 and unasked.frames == asked.frames
   })
@@ -896,12 +843,12 @@ test "a reduced or a mixed report gets its spare bands too" with scenarios {
   set_time_limit(120s)
   with_server(() => {
     _ = print_a4_with_spare(
-      Printer { ..unmixed, memory: 300_000, spare: 10 },
+      Printer { ..pretend, memory: 300_000, spare: 10 },
       "notice reduced scale=2 reason=link\n"
         + "sheet width=2480 height=3508 scale=2 band_rows=32 bands=110 lead=11",
     )
     _ = print_a4_with_spare(
-      Printer { ..pretend, link: 50_000, memory: 320_000, spare: 2 },
+      Printer { ..pretend, link: 50_000, memory: 320_000, mixed: true, spare: 2 },
       "notice mixed light=1 heavy=2 heavy_bands=28 reason=link\n{full_a4} lead=60",
     )
   })
@@ -909,7 +856,7 @@ test "a reduced or a mixed report gets its spare bands too" with scenarios {
 
 test "a printer with room for the whole report may have it all before the start" with scenarios {
   set_time_limit(120s)
-  roomy = Printer { ..unmixed, memory: 2_000_000, spare: 200 }
+  roomy = Printer { ..pretend, memory: 2_000_000, spare: 200 }
   with_server(() => { _ = print_a4_with_spare(roomy, "{full_a4} lead=110") })
 }
 
@@ -917,12 +864,11 @@ test "a printer with room for the whole report may have it all before the start"
 
 const slow_page = "page kind=text width=800 height=192 seed=1\n"
 
-const slow_hello = "printer link=250000 round_trip_ns=20000000 memory=1000000 band_rows=64 "
-  + "row_ns=500000000 setup_ns=200000 read_ns=20 raw_ns=10 runs_ns=60 changes_ns=120\n"
+const slow_printer = Printer { ..pretend, row_ns: 500_000_000 }
 
 // Each of its three bands prints for 32 s, so the paper stops 64 s after `done`.
 fn print_slow_page() {
-  expect send("a", slow_hello) == "ok\n"
+  describe("a", slow_printer)
   expect send("a", slow_page).contains(" bands=3 lead=1\n")
   expect send("a", "got 0\nfreed 0\n").starts_with("start\n")
   expect send("a", "got 1\ngot 2\nfreed 1\n") == ""
@@ -933,7 +879,7 @@ fn print_slow_page() {
 test "a slow printer has a minute to ask again once its paper stops" with scenarios {
   with_server(() => {
     print_slow_page()
-    if each(false, true) { expect send("a", slow_hello) == "ok\n" }
+    if each(false, true) { describe("a", slow_printer) }
     wait(120s)
     expect send("a", slow_page).starts_with("sheet ")
   })
@@ -961,9 +907,17 @@ data Ending { done_at: Duration, paper_stops_at: Duration, band_time: Duration }
 fn print_drawn_sheet(edit rng: random.Rng) -> Ending {
   (band_rows, row_ms, round_trip_s) = (rng.between(1, 99), rng.between(1, 1000), rng.below(11))
   memory = if rng.below(2) == 0 { 1_000_000 } else { 2 * 1000 * band_rows - 1 }
-  figures = "link=1000000 round_trip_ns={round_trip_s}000000000 memory={memory} "
-    + "band_rows={band_rows} row_ns={row_ms}000000 spare=9"
-  expect send("a", "printer {figures} {costs}\n") == "ok\n"
+  (round_trip_ns, row_ns) = (round_trip_s * 1_000_000_000, row_ms * 1_000_000)
+  describe("a", Printer {
+    ..tiny,
+    link: 1_000_000,
+    round_trip_ns,
+    memory,
+    band_rows,
+    row_ns,
+    spare: 9,
+  })
+
   reply = send("a", "page kind=blank width=8000 height={band_rows * rng.between(1, 4)} seed=0\n")
   header = reply.lines().first_where(line => line.starts_with("sheet ")) else panic("no sheet")
   (bands, scale) = (model_printer.field(header, "bands"), model_printer.field(header, "scale"))
@@ -987,14 +941,14 @@ type Meanwhile = silent | described | refused | told_busy
 fn pass_the_time(meanwhile: Meanwhile) {
   match meanwhile {
     :silent => {}
-    :described => expect send("a", hello) == "ok\n"
+    :described => describe("a", tiny)
     :refused => {
-      tiny = hello.replace("memory=1000", "memory=10")
-      expect send("a", tiny + blank_page) == "ok\nrefused reason=memory\n"
+      cramped = Printer { ..tiny, memory: 10 }
+      expect send("a", printer_line(cramped) + blank_page) == "ok\nrefused reason=memory\n"
     }
     :told_busy => {
       long_page = "page kind=blank width=8 height=3000 seed=0\n"
-      expect send("b", slow_hello + long_page).starts_with("ok\nsheet ")
+      expect send("b", printer_line(slow_printer) + long_page).starts_with("ok\nsheet ")
       expect write_bytes("a", long_page, 31s).bytes() == "refused reason=busy\n".bytes
       close("b")
     }

@@ -1,9 +1,9 @@
 // A printer that talks to the simulated server, written from README.md and not from the scheduler.
 // It keeps a clock of its own. It sends its reports one at a time, in the order of that clock, and
 // takes whatever comes back to have set out a round trip after that report.
-import server/scenarios { write_bytes }
 import ./band { Band }
 import ./bitmap { Scale }
+import ./client { describe, exchange }
 import ./intake { Asked, Intake, SheetLine }
 import ./page { Page }
 import ./printer { Printer }
@@ -42,7 +42,7 @@ type Model {
 
 // Tells the server that it's `described`, and then behaves as `actual`.
 pub fn print(connection: Str, described: Printer, actual: Printer, page: Page) -> Printout {
-  expect exchange(connection, description(described), 1m) == "ok\n"
+  describe(connection, described)
 
   var model = Model { printer: actual }
   size = "width={page.width} height={page.height}"
@@ -102,18 +102,6 @@ pub fn smallest_lead(printer: Printer, header: Str, frames: [List<u8>]) -> Int? 
   }
 
   none
-}
-
-fn exchange(connection: Str, text: Str, patience: Duration) -> List<u8> {
-  copy write_bytes(connection, text, patience).bytes()
-}
-
-fn description(p: Printer) -> Text {
-  "printer link={p.link} round_trip_ns={p.round_trip_ns} memory={p.memory} "
-    + "band_rows={p.band_rows} row_ns={p.row_ns} setup_ns={p.setup_ns} read_ns={p.read_ns} "
-    + "raw_ns={p.raw_ns} runs_ns={p.runs_ns} changes_ns={p.changes_ns}"
-    + (if p.spare > 0 { " spare={p.spare}" } else { "" })
-    + if p.mixed { " mixed=1\n" } else { "\n" }
 }
 
 fn Model.receive(edit self, bytes: [u8]) {

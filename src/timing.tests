@@ -1,28 +1,11 @@
 import random
-import ./page { Page }
-import ./printer { Printer }
+import ./samples { report, small }
 
-// It holds only part of `report`, so most bands wait for room, and for the news of it.
-const small = Printer {
-  link: 18_000,
-  round_trip_ns: 2_000_000,
-  memory: 6000,
-  band_rows: 8,
-  row_ns: 1_000_000,
-  setup_ns: 100_000,
-  read_ns: 1000,
-  raw_ns: 500,
-  runs_ns: 2000,
-  changes_ns: 4000,
-}
-
-fn report() -> Sheet {
-  sheet.prepare(Page { kind: :report, width: 320, height: 400, seed: 1 }.draw(), small).sheet
-}
+fn report_sheet() -> Sheet { sheet.prepare(report.draw(), small).sheet }
 
 // The proof would say nothing if the model couldn't print, or couldn't be as slow as its figures.
 test "a printer that takes all its time prints by the timetable, to the nanosecond" {
-  prepared = report()
+  prepared = report_sheet()
   var printing = Printing.new(prepared)
   while not printing.feed.is_started {
     events = [Event.serve, :hear_got, :hear_freed, :arrive, :decode]
@@ -48,7 +31,7 @@ fn Printing.latest_event(self) -> Event {
 }
 
 test "a printer that keeps any pace within its figures finishes in time" (seed: Int) {
-  prepared = report()
+  prepared = report_sheet()
   var printing = Printing.new(prepared), rng = random.new(seed)
   while printing.feed.freed < prepared.loads.size {
     later = Event.wait_until(printing.now + rng.below(8_000_000))
