@@ -3,15 +3,14 @@ import random
 import sim
 import tasks
 import server/scenarios { HostProcess, checkpoint, close, send_sigterm, wait, write_bytes }
-import ./band { Band }
 import ./client { describe, exchange, printer_line, send, send_last }
 import ./model_printer { Printout }
 import ./page { Kind, Page }
-import ./plain
 import ./printer { Printer }
-import ./samples { a4, pretend, report, small, tiny }
+import ./samples { pretend, tiny }
+import ./scenes/by_hand { blank_frame, blank_page, brisk, buffer_blank_page, print_after_stall }
 
-fn with_server(scenario: fn()) {
+pub fn with_server(scenario: fn()) {
   scenarios.run(main, settings: ["--listen", "127.0.0.1:8090", "--page-mib", "1"], scenario)
 }
 
@@ -50,17 +49,6 @@ test "a mistake about spare closes the connection" with scenarios {
   })
 }
 
-// The frame of a band of `blank_page`.
-fn blank_frame(index: u16) -> List<u8> {
-  band.encode(Band { index, rows: 2, row_size: 10, dots: List.filled(20, u8(0)) }, :runs)
-}
-
-// It has three bands, whose frames have 18 bytes.
-const blank_page = "page kind=blank width=80 height=6 seed=0\n"
-
-// One of those frames arrives in 3 ms and prints in 2 ms, so only the last can follow the start.
-const brisk = Printer { ..tiny, link: 6000 }
-
 test "a whole page, message by message" with scenarios {
   with_server(() => {
     describe("a", brisk)
@@ -75,63 +63,12 @@ test "a whole page, message by message" with scenarios {
   })
 }
 
-// It has six bands. Without spare ones, `brisk` needs a lead of three.
-const longer_page = "page kind=blank width=80 height=12 seed=0\n"
-
-// The sheet's line for `longer_page`, and its first `sent` frames.
-fn opening(lead: Int, sent: Size) -> List<u8> {
-  header = "sheet width=80 height=12 scale=1 band_rows=2 bands=6 lead={lead}\n"
-  concat([header, List.filled_by(sent, index => blank_frame(u16(index))).join([])])
-}
-
-test "the start waits for the spare bands too" with scenarios {
-  with_server(() => {
-    describe("a", Printer { ..brisk, spare: 2 })
-    expect exchange("a", longer_page) == opening(5, 5)
-    expect send("a", "got 0\nfreed 0\ngot 1\ngot 2\ngot 3\n") == ""
-    expect exchange("a", "got 4\n") == concat(["start\n", blank_frame(5)])
-    expect send("a", "freed 1\nfreed 2\nfreed 3\nfreed 4\ngot 5\nfreed 5\n") == "done\n"
-  })
-}
-
-test "the lead is never more than the sheet's bands" with scenarios {
-  (spare, lead) = each((0, 3), (3, 6), (4, 6), (20_480, 6))
-  with_server(() => {
-    describe("a", brisk, "spare={spare}")
-    expect exchange("a", longer_page) == opening(lead, lead)
-  })
-}
-
-test "a printer gets only the spare bands that its memory holds, and is told that lead"
-    with scenarios {
-  with_server(() => {
-    // There's room for three frames, so the fourth has to wait for band 0's place.
-    describe("a", Printer { ..brisk, memory: 94, spare: each(1, 2, 20_480) })
-    expect exchange("a", longer_page) == opening(4, 3)
-    expect send("a", "got 0\ngot 1\ngot 2\n") == ""
-    expect exchange("a", "freed 0\n") == blank_frame(3)
-    expect send("a", "got 3\n") == "start\n"
-  })
-}
-
 test "a page that can't keep up comes at a lower resolution, after a notice" with scenarios {
   with_server(() => {
     describe("a", Printer { ..tiny, memory: 57 })
     expect send("a", "page kind=noise width=80 height=2 seed=0\n").starts_with(
       "notice reduced scale=2 reason=memory\nsheet width=40 height=1 scale=2 band_rows=1 bands=1 lead=1\n"
     )
-  })
-}
-
-test "a sheet is mixed only if the latest printer line asks for that" with scenarios {
-  unasked = Printer { ..tiny, link: 15_000, band_rows: 8 }
-  asked = Printer { ..unasked, mixed: true }
-  page = "page kind=report width=320 height=400 seed=1\n"
-  with_server(() => {
-    describe("a", asked)
-    expect send("a", page).starts_with("notice mixed light=1 heavy=2 heavy_bands=26 reason=link\n")
-    expect send("b", printer_line(asked) + printer_line(unasked)) == "ok\nok\n"
-    expect send("b", page).starts_with("notice reduced scale=2 reason=link\n")
   })
 }
 
@@ -152,15 +89,6 @@ test "a message that's out of turn closes the connection" with scenarios {
     _ = send("c", printer_line(tiny) + blank_page)
     expect send_last("c", each("freed 0\n", "got 1\n", blank_page)) == "error unexpected report\n"
   })
-}
-
-// ## Slow printers, a full server and shutdown
-
-// Takes `blank_page` as far as the last report before the start.
-fn buffer_blank_page(connection: Str) {
-  describe(connection, brisk)
-  expect send(connection, blank_page).starts_with("sheet ")
-  expect send(connection, "got 0\nfreed 0\n") == ""
 }
 
 test "a printer on a slow link may be silent for as long as its bands take" with scenarios {
@@ -204,30 +132,6 @@ test "a printer that drags its sheet out is dropped" with scenarios {
     wait(40s)
     expect send_last("a", "") == ""
   })
-}
-
-type Outcome = printed | printed_and_shut_down | not_started | spoiled
-
-// The printer has room for one frame. It stalls before its first report, and then keeps to its
-// figures in the scene's own time.
-fn print_after_stall(stall: Duration, bands: Int, band_time: Duration) -> Outcome {
-  describe("a", Printer { ..tiny, memory: 58, row_ns: band_time.micros() * 500 })
-  expect send("a", blank_page.replace("height=6", "height={2 * bands}")).contains(" lead=1\n")
-  wait(stall)
-
-  var reply = send("a", "got 0\nfreed 0\n")
-  if not reply.starts_with("start\n") { return :not_started }
-  started_ms = checkpoint().at
-  for band in 1..bands {
-    wait(band_time * (band - 1) - Duration.from_ms(checkpoint().at - started_ms))
-    reply = send("a", "got {band}\nfreed {band}\n")
-  }
-
-  match reply {
-    "done\n" => :printed
-    "done\nerror shutting down\n" => :printed_and_shut_down
-    else => :spoiled
-  }
 }
 
 test "a sheet isn't started when its time is about to run out" with scenarios {
@@ -472,395 +376,6 @@ test "a shutdown doesn't wait for an idle printer" with scenarios {
     expect elapsed_ms < 1000
   })
 }
-
-// ## Whole pages, on a model of a printer
-
-fn expect_good_print(printout: Printout, printer: Printer, page: Page) {
-  expect printout.lines.last_items(2) == ["start", "done"]
-  expect printout.late_bands == 0
-  expect printout.peak_memory <= printer.memory
-  if printout.lines[0].starts_with("notice mixed ") {
-    expect model_printer.field(printout.lines[0], "light") == printout.scale
-    heavy = model_printer.field(printout.lines[0], "heavy")
-    expect printout.bands == plain.bands(page.draw(), printer, printout.scale, heavy)
-  } else {
-    expect printout.dots() == plain.reduced(page.draw(), printout.scale).dots
-    expect printout.bands.all(it => it.zoom == 1)
-    expect printout.lines[0].starts_with("notice ") == (printout.scale > 1)
-  }
-
-  // Spare bands aside, the model would have been late with one fewer, or any number below that.
-  header = printout.lines[printout.lines.size - 3]
-  expect plain.lead(printer, header, printout.frames) == printout.lead
-  expect printout.sent_before_start == printout.lead
-  expect header.starts_with(plain.header(page.draw(), printer, printout.scale))
-}
-
-test "a page that's larger than the memory prints in time" with scenarios {
-  with_server(() => {
-    printout = model_printer.print("a", small, small, report)
-    expect_good_print(printout, small, report)
-    expect printout.scale == 1 and 1 < printout.lead < 50
-  })
-}
-
-test "a printer that's faster than it said is never late" with scenarios {
-  with_server(() => {
-    faster = each(
-      Printer { ..small, link: 1_000_000 },
-      Printer { ..small, round_trip_ns: 0 },
-      Printer { ..small, setup_ns: 0, read_ns: 0, runs_ns: 0, changes_ns: 0 },
-    )
-    expect_good_print(model_printer.print("a", small, faster, report), small, report)
-  })
-}
-
-test "a printer that's slower than it said is late, but never overflows" with scenarios {
-  with_server(() => {
-    slower = each(Printer { ..small, link: 16_000 }, Printer { ..small, setup_ns: 9_000_000 })
-    printout = model_printer.print("a", small, slower, report)
-    expect printout.late_bands > 0
-    expect printout.peak_memory <= small.memory
-    expect printout.dots() == report.draw().dots
-  })
-}
-
-test "printers that call at once each get their own page" with scenarios {
-  with_server(() => {
-    simulate(only: [], () => {
-      // The model would take a longer delay for silence.
-      sim.set_max_delay(model_printer.answer_time / 10)
-      _ = tasks.map_index(3, caller => {
-        printer = Printer { ..small, link: 30_000 >> (2 * caller), memory: 1200 }
-        page = Page { kind: :photo, width: 200, height: 64, seed: caller }
-        expect_good_print(model_printer.print("{caller}", printer, printer, page), printer, page)
-      })
-    })
-  })
-}
-
-// Generated numbers favor their extremes, where nearly every page is easy or hopeless. These are
-// drawn from around the point where a page only just keeps up.
-fn borderline_job(seed: Int, kind: Kind) -> (Page, Printer) {
-  var rng = random.new(seed)
-  page = Page { kind, width: rng.between(1, 300), height: rng.between(1, 120), seed }
-  printer = Printer {
-    link: 100 << rng.below(10),
-    round_trip_ns: rng.below(8_000_000),
-    memory: rng.between(20, 200) << rng.below(5),
-    band_rows: rng.between(1, 12),
-    row_ns: rng.between(500_000, 2_000_000),
-    setup_ns: rng.below(1_000_000),
-    read_ns: rng.below(10_000),
-    raw_ns: rng.below(10_000),
-    runs_ns: rng.below(40_000),
-    changes_ns: rng.below(60_000),
-  }
-
-  (page, printer)
-}
-
-// Expects just the notice or the refusal that the plain version gives, and returns it.
-fn expect_right_answer(connection: Str, page: Page, printer: Printer) -> Text? {
-  printout = model_printer.print(connection, printer, printer, page)
-  verdict = plain.verdict(page.draw(), printer)
-  if verdict is some(line) { expect printout.lines[0] == line } else { expect printout.scale == 1 }
-
-  if printout.lines[0].starts_with("refused ") {
-    expect printout.lines.size == 1 and printout.bands.is_empty()
-  } else {
-    expect_good_print(printout, printer, page)
-    if verdict is some(line) {
-      name = if line.starts_with("notice mixed ") { "light" } else { "scale" }
-      expect model_printer.field(line, name) == printout.scale
-    }
-  }
-
-  verdict
-}
-
-test "any printer gets the best print that keeps up, or a refusal" (seed: Int, kind: Kind)
-    with scenarios {
-  (page, printer) = borderline_job(seed, kind)
-  with_server(() => { _ = expect_right_answer("a", page, printer) })
-}
-
-test "borderline printers get every kind of answer, and each gets the right one" with scenarios {
-  set_time_limit(120s)
-  var answers = Set<Text>()
-  with_server(() => {
-    for seed in 0..300 {
-      (page, printer) = borderline_job(seed, Kind.all[seed % 5])
-      answers.add(expect_right_answer("a", page, printer) else "sheet")
-    }
-
-    answers.add(expect_right_answer("a", report, Printer { ..small, setup_ns: 9_000_000 }) else "")
-  })
-
-  expect answers.has("sheet")
-  for scale in [2, 4, 8] { expect answers.any(line => line.contains("scale={scale}")) }
-  for reason in ["memory", "decoding", "link"] {
-    expect answers.has("notice reduced scale=2 reason={reason}")
-    expect answers.has("refused reason={reason}")
-  }
-}
-
-// ## Mixed sheets
-
-// Most of these pages have margins that are light, around something that's heavy.
-fn mixed_job(seed: Int, kind: Kind) -> (Page, Printer) {
-  var rng = random.new(seed)
-  (_, printer) = borderline_job(seed, kind)
-  band_rows = 8 * rng.between(1, 2)
-  page = Page { kind, width: rng.between(1, 300), height: rng.between(1, 300), seed }
-  (page, Printer { ..printer, band_rows, mixed: true })
-}
-
-test "any printer that says mixed=1 gets the best print that keeps up" (seed: Int, kind: Kind)
-    with scenarios {
-  (page, printer) = mixed_job(seed, kind)
-  with_server(() => { _ = expect_right_answer("a", page, printer) })
-}
-
-test "borderline printers get every pair of scales, and each gets the right one" with scenarios {
-  set_time_limit(120s)
-  var answers = Set<Text>()
-  with_server(() => {
-    // The last three seeds give rarer pairs.
-    for seed in List.filled_by(70, at => at) + [131, 168, 200] {
-      (page, printer) = mixed_job(seed, if seed % 2 == 0 { :photo } else { :report })
-      answers.add(expect_right_answer("a", page, printer) else "sheet")
-    }
-
-    // An eighth beside full resolution, and decoding as the reason, are too rare to be drawn.
-    photo = Page { ..report, kind: :photo, width: 200, height: 1200 }
-    for printer in [
-      Printer { ..small, link: 2600, memory: 600, mixed: true },
-      Printer { ..small, read_ns: 40_000, mixed: true },
-    ] {
-      answers.add(expect_right_answer("a", photo, printer) else "sheet")
-    }
-  })
-
-  for (light, heavy) in [(1, 2), (1, 4), (1, 8), (2, 4), (2, 8), (4, 8)] {
-    expect answers.any(line => line.starts_with("notice mixed light={light} heavy={heavy} "))
-  }
-
-  for reason in ["memory", "decoding", "link"] {
-    expect answers.any(line => line.starts_with("notice mixed ") and line.ends_with(reason))
-  }
-}
-
-test "mixed=1 makes no band coarser, and changes nothing unless the sheet is mixed" (seed: Int)
-    with scenarios {
-  (page, printer) = mixed_job(seed, each(Kind.photo, :report))
-  with_server(() => {
-    asked = model_printer.print("a", printer, printer, page)
-    unasked = model_printer.print("a", Printer { ..printer, mixed: false }, printer, page)
-    if asked.lines[0].starts_with("notice mixed ") {
-      expect asked.bands.size == unasked.bands.size and asked.scale < unasked.scale
-      expect asked.bands.all(it => it.zoom * asked.scale <= unasked.scale)
-    } else {
-      expect asked == unasked
-    }
-  })
-}
-
-test "a printer that's slower than it said never overflows on a mixed sheet" with scenarios {
-  with_server(() => {
-    described = Printer { ..small, memory: 1000, mixed: true }
-    printout = model_printer.print("a", described, Printer { ..described, link: 4000 }, report)
-    expect printout.lines[0].starts_with("notice mixed ") and printout.late_bands > 0
-    expect printout.peak_memory <= described.memory
-  })
-}
-
-// ## Spare bands
-
-// Prints the page with and without the spare bands, and returns both printouts in that order.
-fn expect_only_a_longer_lead(printer: Printer, page: Page) -> (Printout, Printout) {
-  asked = model_printer.print("a", printer, printer, page)
-  unasked = model_printer.print("a", Printer { ..printer, spare: 0 }, printer, page)
-  expect asked.frames == unasked.frames
-  expect asked.lines
-    == unasked.lines.map(line => line.replace("lead={unasked.lead}", "lead={asked.lead}"))
-  expect unasked.lead <= asked.lead <= unasked.lead + printer.spare
-  expect asked.sent_before_start == asked.lead
-  expect asked.late_bands == 0 and asked.peak_memory <= printer.memory
-  (asked, unasked)
-}
-
-fn spare_job(seed: Int, kind: Kind) -> (Page, Printer) {
-  var rng = random.new(seed)
-  (page, printer) = if seed % 2 == 0 { borderline_job(seed, kind) } else { mixed_job(seed, kind) }
-  (page, Printer { ..printer, spare: [1, 2, 3, 5, 8, 20_480][rng.below(6)] })
-}
-
-test "any printer gets the spare bands that fit, and nothing else changes" (seed: Int, kind: Kind)
-    with scenarios {
-  (page, printer) = spare_job(seed, kind)
-  with_server(() => {
-    _ = expect_right_answer("a", page, printer)
-    _ = expect_only_a_longer_lead(printer, page)
-  })
-}
-
-test "each sort of sheet gets its spare bands, until the memory is full" with scenarios {
-  set_time_limit(120s)
-  (memory, mixed, first_line) =
-    each((6000, false, "sheet "), (1000, false, "notice reduced "), (1000, true, "notice mixed "))
-  with_server(() => {
-    for spare in [1, 2, 3, 5, 8, 13, 21, 34, 20_480] {
-      printer = Printer { ..small, memory, mixed, spare }
-      (asked, unasked) = expect_only_a_longer_lead(printer, report)
-      expect_good_print(asked, printer, report)
-      expect asked.lines[0].starts_with(first_line)
-      expect unasked.lead < asked.lead < asked.frames.size
-    }
-  })
-}
-
-// ## A4 pages, with the figures of demo/printer.py
-
-fn print_in_time(printer: Printer, page: Page, notice: Str, header: Str) -> Printout {
-  printout = model_printer.print("a", printer, printer, page)
-  expect printout.lines == [notice, header, "start", "done"].map(line => copy line)
-  expect printout.late_bands == 0 and printout.peak_memory <= printer.memory
-  printout
-}
-
-fn heavy_bands(printout: Printout) -> List<Int> {
-  printout.bands.filter(it => it.zoom > 1).map(it => Int(it.index))
-}
-
-fn from_to(first: Int, last: Int) -> List<Int> {
-  List.filled_by(last - first + 1, at => first + at)
-}
-
-test "a report keeps its text sharp, and its photo is as it would be without mixed" with scenarios {
-  set_time_limit(120s)
-  with_server(() => {
-    mixed = print_in_time(
-      Printer { ..pretend, memory: 300_000, mixed: true },
-      a4,
-      "notice mixed light=1 heavy=2 heavy_bands=28 reason=link",
-      "sheet width=4960 height=7016 scale=1 band_rows=64 bands=110 lead=1",
-    )
-    reduced = print_in_time(
-      Printer { ..pretend, memory: 300_000 },
-      a4,
-      "notice reduced scale=2 reason=link",
-      "sheet width=2480 height=3508 scale=2 band_rows=32 bands=110 lead=1",
-    )
-    expect mixed.frames.sum(frame => frame.size) == 334_026
-
-    page = a4.draw()
-    for index, sent in mixed.bands {
-      if 41 <= index <= 68 {
-        expect sent == Band {
-          index: u16(index),
-          rows: 32,
-          row_size: 310,
-          dots: reduced.bands[index].dots,
-          zoom: 2,
-        }
-      } else {
-        expect sent == page.band(64, index)
-      }
-    }
-  })
-}
-
-test "a slow link gets sharp text after a longer lead" with scenarios {
-  set_time_limit(120s)
-  (link, memory, heavy, lead) = each((50_000, 320_000, 2, 58), (30_000, 200_000, 4, 49))
-  with_server(() => {
-    _ = print_in_time(
-      Printer { ..pretend, link, memory, mixed: true },
-      a4,
-      "notice mixed light=1 heavy={heavy} heavy_bands=28 reason=link",
-      "sheet width=4960 height=7016 scale=1 band_rows=64 bands=110 lead={lead}",
-    )
-  })
-}
-
-test "light bands are reduced too if two full ones don't fit" with scenarios {
-  set_time_limit(120s)
-  with_server(() => {
-    printout = print_in_time(
-      Printer { ..pretend, band_rows: 256, link: 60_000, memory: 262_144, mixed: true },
-      a4,
-      "notice mixed light=2 heavy=4 heavy_bands=7 reason=memory",
-      "sheet width=2480 height=3508 scale=2 band_rows=128 bands=28 lead=10",
-    )
-    expect heavy_bands(printout) == from_to(10, 16)
-  })
-}
-
-test "a mixed sheet may have ragged edges" with scenarios {
-  with_server(() => {
-    printout = print_in_time(
-      Printer { ..pretend, band_rows: 32, link: 30_000, memory: 24_000, mixed: true },
-      Page { ..a4, width: 1001, height: 1403, seed: 3 },
-      "notice mixed light=1 heavy=2 heavy_bands=12 reason=link",
-      "sheet width=1001 height=1403 scale=1 band_rows=32 bands=44 lead=18",
-    )
-    expect heavy_bands(printout) == from_to(16, 27)
-    expect printout.bands[16..28].all(it => it.rows == 16 and it.row_size == 63)
-    expect printout.bands[43].rows == 27 and printout.bands[43].row_size == 126
-  })
-}
-
-const full_a4 = "sheet width=4960 height=7016 scale=1 band_rows=64 bands=110"
-
-// `lines` are those before `start`. Returns the lead that the same connection then gets unasked.
-fn print_a4_with_spare(printer: Printer, lines: Str) -> Int {
-  (asked, unasked) = expect_only_a_longer_lead(printer, a4)
-  expect asked.lines.join("\n") == "{lines}\nstart\ndone"
-  expect unasked.late_bands == 0
-  unasked.lead
-}
-
-test "a sheet has spare bands only if the latest printer line asks for them" with scenarios {
-  set_time_limit(120s)
-  with_server(() => {
-    expect print_a4_with_spare(Printer { ..pretend, spare: 4 }, "{full_a4} lead=58") == 54
-  })
-}
-
-test "spare bands save a sheet whose link is slower than it said" with scenarios {
-  set_time_limit(120s)
-  slower = Printer { ..pretend, link: 200_000 }
-  with_server(() => {
-    asked = model_printer.print("a", Printer { ..pretend, spare: 4 }, slower, a4)
-    unasked = model_printer.print("a", pretend, slower, a4)
-    expect asked.lines == ["{full_a4} lead=58", "start", "done"] and asked.late_bands == 0
-    expect unasked.late_bands > 0 and unasked.frames == asked.frames
-  })
-}
-
-test "a reduced or a mixed report gets its spare bands too" with scenarios {
-  set_time_limit(120s)
-  with_server(() => {
-    _ = print_a4_with_spare(
-      Printer { ..pretend, memory: 300_000, spare: 10 },
-      "notice reduced scale=2 reason=link\n"
-        + "sheet width=2480 height=3508 scale=2 band_rows=32 bands=110 lead=11",
-    )
-    _ = print_a4_with_spare(
-      Printer { ..pretend, link: 50_000, memory: 320_000, mixed: true, spare: 2 },
-      "notice mixed light=1 heavy=2 heavy_bands=28 reason=link\n{full_a4} lead=60",
-    )
-  })
-}
-
-test "a printer with room for the whole report may have it all before the start" with scenarios {
-  set_time_limit(120s)
-  roomy = Printer { ..pretend, memory: 2_000_000, spare: 200 }
-  with_server(() => { _ = print_a4_with_spare(roomy, "{full_a4} lead=110") })
-}
-
-// ## Between pages
 
 const slow_page = "page kind=text width=800 height=192 seed=1\n"
 
