@@ -7,7 +7,7 @@ import time
 from concurrent.futures import ThreadPoolExecutor
 
 sys.dont_write_bytecode = True
-from harness import Caller, serving
+from harness import Caller, serving, side_by_side
 from printer import Job
 
 
@@ -70,8 +70,9 @@ def a_second_sigint_ends_it_at_once():
         assert isinstance(moving.exception(), ConnectionError)
 
 
-with ThreadPoolExecutor(4) as threads:
-    runs = [threads.submit(a_moving_sheet_is_finished, kind) for kind in (signal.SIGTERM, signal.SIGINT)]
-    runs += [threads.submit(other_callers_hold_it_up_for_under_30_s), threads.submit(a_second_sigint_ends_it_at_once)]
-    for run in runs:
-        run.result()
+side_by_side(
+    lambda: a_moving_sheet_is_finished(signal.SIGTERM),
+    lambda: a_moving_sheet_is_finished(signal.SIGINT),
+    other_callers_hold_it_up_for_under_30_s,
+    a_second_sigint_ends_it_at_once,
+)

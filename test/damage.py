@@ -10,13 +10,17 @@ from concurrent.futures import ThreadPoolExecutor
 from pathlib import Path
 
 sys.dont_write_bytecode = True
-from harness import serving
+from harness import INSTANT, RAGGED, decoding_only, expect_clean_exit, printed, serving, words_of
 import printer
-from printer import Damaged, Job
+from printer import ENCODINGS, Damaged, Job, zoom_of
 
 SMALL = dict(kind="noise", width=80, height=8, band_rows=2, spare=9)
-REDUCED = dict(width=1001, height=1403, seed=3, link=30_000, memory=24_000, band_rows=33)
-MIXED = REDUCED | dict(band_rows=32, mixed=1)
+REDUCED = RAGGED | dict(band_rows=33)  # so that a band's rows are rounded up too
+MIXED = RAGGED | dict(mixed=1)
+ONE_BAND = dict(kind="blank", width=32, height=2)
+
+# A damaged byte has to be found by the frame's own tests, and not by where the frame came.
+BYTE_FAULTS = ["this is neither a line nor a band", "a band's payload doesn't match its size", "a band failed its check"]
 
 
 def printout_of(job):
@@ -27,8 +31,7 @@ class Recording:
     """A page that was printed. `opening` is its lines before the first frame."""
 
     def __init__(self, address, fields):
-        job = Job(address, **fields)
-        assert job.lines[-2:] == ["start", "done"], job.lines
+        job = printed(address, **fields)
         self.fields, self.opening, self.frames, self.dots = fields, job.lines[:-2], job.frames, job.dots()
         self.printout = printout_of(job)
 
@@ -78,9 +81,9 @@ def run_command(recording, messages):
     """Returns the command's result, the picture that it saved, if any, and the bands that it got."""
     picture = Path("page.pbm")
     picture.unlink(missing_ok=True)
-    words = [f"{name}={value}" for name, value in recording.fields.items()]
     result, got = relayed(messages, lambda address: subprocess.run(
-        [sys.executable, printer.__file__, "%s:%d" % address, picture, *words], capture_output=True))
+        [sys.executable, printer.__file__, "%s:%d" % address, picture, *words_of(recording.fields)],
+        capture_output=True))
     return result, picture.read_bytes() if picture.exists() else None, got
 
 
@@ -93,6 +96,48 @@ def expect_command_finds_damage(recording, messages, after_bands):
     result, picture, got = run_command(recording, messages)
     assert result.returncode != 0 and result.stderr.startswith(b"damaged: "), result
     assert (picture, got) == (None, after_bands), (messages, got)
+
+
+def damage_found(address, fields):
+    """Returns what the printer said was damaged, if anything."""
+    try:
+        Job(address, **fields)
+    except Damaged as damage:
+        return str(damage)
+
+
+def the_printer_notices_any_damaged_byte(recording):
+    [frame] = recording.frames
+    job, _ = relayed(recording.messages([0]), lambda address: Job(address, **recording.fields))
+    assert job.frames == [frame]
+    for at, old in enumerate(frame):
+        for new in {old ^ 1, old ^ 2, old ^ 0x80, ord("\n"), ord("s")} - {old}:
+            messages = recording.opening + [frame[:at] + bytes([new]) + frame[at + 1:]]
+            damage, got = relayed(messages, lambda address: damage_found(address, recording.fields))
+            assert damage in BYTE_FAULTS and got == 0, (frame, at, new, damage)
+
+
+def the_printer_notices_any_damaged_byte_of_a_heavy_band(server):
+    job = printed(server, **MIXED)
+    frames, frame = job.frames[:16], job.frames[16]
+    assert zoom_of(frame) == 2
+    job.frames = list(frames)  # so that this band is the next
+    for at, old in enumerate(frame):
+        for new in set(range(256)) - {old}:
+            try:
+                job.receive(frame[:at] + bytes([new]) + frame[at + 1:], 0)
+            except Damaged as error:
+                assert str(error) in BYTE_FAULTS, (at, new, error)
+            else:
+                raise AssertionError(f"byte {at} passed as {new}")
+    assert job.frames == frames
+    assert job.receive(frame, 0) == len(frame) and job.frames == frames + [frame]
+
+
+def the_printer_keeps_its_page_if_a_shutdown_follows_done(recording):
+    ending = "start\ndone\nerror shutting down"  # in one write, so that the printer reads it all at once
+    job, _ = relayed(recording.opening + recording.frames + [ending], lambda address: Job(address, **recording.fields))
+    assert job.lines == recording.opening + ["start", "done"]
 
 
 def frames_out_of_order_are_damage(small):
@@ -176,7 +221,11 @@ def only_the_announced_scale_is_taken(server):
         assert run_job(told, told.opening + told.frames[:1] + sent.opening[1:] + sent.frames[1:]) == (None, 1)
 
 
-with serving() as (_, server_address):
+with serving() as (process, server_address):
+    for encoding in ENCODINGS:
+        the_printer_notices_any_damaged_byte(Recording(server_address, decoding_only(encoding) | ONE_BAND))
+    the_printer_notices_any_damaged_byte_of_a_heavy_band(server_address)
+    the_printer_keeps_its_page_if_a_shutdown_follows_done(Recording(server_address, INSTANT | ONE_BAND))
     small_page, reduced_page, mixed_page = (Recording(server_address, fields) for fields in (SMALL, REDUCED, MIXED))
     for recorded in small_page, reduced_page, mixed_page:
         no_slip_in_a_line_prints_a_wrong_page(recorded)
@@ -184,3 +233,4 @@ with serving() as (_, server_address):
     only_the_whole_sheet_in_order_prints(small_page, [reduced_page, mixed_page])
     frames_out_of_order_are_damage(small_page)
     a_wrong_sheet_line_is_damage(small_page, reduced_page, mixed_page)
+    expect_clean_exit(process)

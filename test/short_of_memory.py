@@ -1,6 +1,6 @@
 #!/usr/bin/env python3
-"""Draws crowds of pages, from several addresses, for built servers with little memory. However it
-runs short, each page has to end in `done` or `busy`, on a connection that's still open."""
+"""Runs the built server with little memory, since a simulated one has no limit. However it runs
+short, each page has to end in `done` or `busy`, on a connection that's still open."""
 import contextlib
 import random
 import sys
@@ -8,10 +8,35 @@ import time
 from concurrent.futures import ThreadPoolExecutor, wait
 
 sys.dont_write_bytecode = True
-from harness import Caller, serving
-from printer import HEADER, numbers_in
+from harness import A4, INSTANT, Caller, expect_clean_exit, serving, side_by_side
+from printer import HEADER, Job, numbers_in
 
-INSTANT = dict(link=10**12, round_trip_ns=0, row_ns=1000, setup_ns=0, read_ns=0, raw_ns=0, runs_ns=0, changes_ns=0)
+
+def each_of_a_crowd_prints_or_is_told_busy(*options):
+    with serving(*options, STET_MEMORY="128M") as (_, address), ThreadPoolExecutor(36) as pool:
+        fields = dict(kind="noise", link=10_000_000, memory=3_000_000, row_ns=3_000_000)
+        jobs = list(pool.map(lambda _: Job(address, **fields), range(36)))
+    assert {job.lines[-1] for job in jobs} == {"done", "refused reason=busy"}
+    assert not any(job.late for job in jobs)
+
+
+def a_page_that_could_never_fit_is_told_busy():
+    with serving(STET_MEMORY="64M") as (_, address), Caller(address) as caller:
+        caller.describe(link=10**9, memory=10**7)
+        assert caller.ask_for_page(kind="noise", width=16_384, height=20_480) == "refused reason=busy"
+        caller.describe()
+        assert caller.ask_for_page() == f"{A4} lead=54"
+
+
+def ample_memory_admits_all_that_page_mib_does():
+    with serving(STET_MEMORY="2200M") as (_, address), contextlib.ExitStack() as stack:
+        for _ in range(36):  # as many as fit in one address's half
+            caller = stack.enter_context(Caller(address))
+            caller.describe()
+            assert caller.ask_for_page(kind="blank") == f"{A4} lead=1"
+    with serving("--page-mib", "1", STET_MEMORY="2G") as (_, address), Caller(address) as caller:
+        caller.describe()
+        assert caller.ask_for_page() == f"{A4} lead=54"
 
 
 def take_sheet(caller, line):
@@ -59,8 +84,13 @@ def crowd(mib, idle_callers=0):
         jobs = [drawn_job(draw, mib) for _ in range(40)]
         with ThreadPoolExecutor(len(jobs)) as pool:
             assert "done" in list(pool.map(lambda job: outcome_of(address, *job), jobs))
-        server.terminate()
-        assert server.wait(10) == 0
+        expect_clean_exit(server)
+
+
+def drawn_crowds_print_or_are_told_busy():
+    for limit in 16, 24, 32, 64:
+        crowd(limit)
+    crowd(16, idle_callers=350)  # That's nearly as many as the listener takes.
 
 
 def crowded_out(callers_stay_s):
@@ -89,9 +119,11 @@ def a_page_that_is_crowded_out_waits_as_usual():
     assert seconds < 40 and (outcome == "done" or seconds >= 30), (outcome, seconds)
 
 
-with ThreadPoolExecutor(1) as threads:
-    waiting = threads.submit(a_page_that_is_crowded_out_waits_as_usual)
-    for limit in 16, 24, 32, 64:
-        crowd(limit)
-    crowd(16, idle_callers=350)  # That's nearly as many as the listener takes.
-    waiting.result()
+side_by_side(
+    each_of_a_crowd_prints_or_is_told_busy,
+    lambda: each_of_a_crowd_prints_or_is_told_busy("--page-mib", "4096"),
+    a_page_that_could_never_fit_is_told_busy,
+    ample_memory_admits_all_that_page_mib_does,
+    drawn_crowds_print_or_are_told_busy,
+    a_page_that_is_crowded_out_waits_as_usual,
+)
