@@ -28,6 +28,16 @@ def a_page_that_could_never_fit_is_told_busy():
         assert caller.ask_for_page() == f"{A4} lead=54"
 
 
+def a_page_may_count_for_exactly_half_of_the_memory():
+    page = dict(kind="blank", width=16_384, height=1024)
+    with serving(STET_MEMORY="32M") as (_, address), Caller(address) as caller:
+        caller.socket.settimeout(20)  # which is less than a page waits for room
+        caller.describe(memory=10**7, band_rows=609)
+        assert caller.ask_for_page(**page) == "refused reason=busy"
+        caller.describe(memory=10**7, band_rows=608)
+        assert caller.ask_for_page(**page) == "sheet width=16384 height=1024 scale=1 band_rows=608 bands=2 lead=1"
+
+
 def ample_memory_admits_all_that_page_mib_does():
     with serving(STET_MEMORY="2200M") as (_, address), contextlib.ExitStack() as stack:
         for _ in range(36):  # as many as fit in one address's half
@@ -123,6 +133,7 @@ side_by_side(
     each_of_a_crowd_prints_or_is_told_busy,
     lambda: each_of_a_crowd_prints_or_is_told_busy("--page-mib", "4096"),
     a_page_that_could_never_fit_is_told_busy,
+    a_page_may_count_for_exactly_half_of_the_memory,
     ample_memory_admits_all_that_page_mib_does,
     drawn_crowds_print_or_are_told_busy,
     a_page_that_is_crowded_out_waits_as_usual,

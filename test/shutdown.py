@@ -70,9 +70,19 @@ def a_second_sigint_ends_it_at_once():
         assert isinstance(moving.exception(), ConnectionError)
 
 
+def sighup_ends_it_at_once():
+    with serving() as (server, address):
+        moving = moving_photo(address)
+        server.send_signal(signal.SIGHUP)
+        assert server.wait(2) == -signal.SIGHUP
+        assert isinstance(moving.exception(), ConnectionError)
+
+
+signal.signal(signal.SIGHUP, signal.SIG_DFL)  # Under nohup, the servers would ignore it too.
 side_by_side(
     lambda: a_moving_sheet_is_finished(signal.SIGTERM),
     lambda: a_moving_sheet_is_finished(signal.SIGINT),
     other_callers_hold_it_up_for_under_30_s,
     a_second_sigint_ends_it_at_once,
+    sighup_ends_it_at_once,
 )

@@ -1,9 +1,10 @@
 // The protocol, message by message.
 import server/scenarios
+import ../band { Band }
 import ../client { describe, exchange, printer_line, send, send_last }
 import ../main { with_server }
 import ../printer { Printer }
-import ../samples { tiny }
+import ../samples { pretend, tiny }
 import ./by_hand { blank_frame, blank_page, brisk }
 
 test "a whole page, message by message" with scenarios {
@@ -35,6 +36,40 @@ test "a page that can't be printed is refused, and the printer may go on" with s
     expect send("a", blank_page) == "refused reason=memory\n"
     describe("a", tiny)
     expect send("a", blank_page).starts_with("sheet ")
+  })
+}
+
+test "memory is set aside for two whole bands, even if the page is shorter" with scenarios {
+  page = "page kind=report width=4960 height=8 seed=1\n"
+  with_server(() => {
+    // Two bands of 64 rows would take 79,360 bytes.
+    describe("a", Printer { ..pretend, memory: 60_000 })
+    expect send("a", page).starts_with(
+      "notice reduced scale=2 reason=memory\n"
+        + "sheet width=2480 height=4 scale=2 band_rows=32 bands=1 lead=1\n"
+    )
+    describe("b", Printer { ..pretend, memory: 60_000, band_rows: 8 })
+    expect send("b", page)
+      .starts_with("sheet width=4960 height=8 scale=1 band_rows=8 bands=1 lead=1\n")
+  })
+}
+
+test "a line may have exactly 1024 bytes" with scenarios {
+  padded = printer_line(pretend).trim_end().pad_end(1024)
+  with_server(() => { expect send("a", "{padded}\n") == "ok\n" })
+}
+
+fn with_tabs_and_cr(lines: Str) -> Text { lines.replace(" ", "\t").replace("\n", "\r\n") }
+
+test "a line may have tabs for spaces, and end in CR LF" with scenarios {
+  header = "sheet width=8 height=1 scale=1 band_rows=64 bands=1 lead=1\n"
+  frame = band.encode(Band { index: 0, rows: 1, row_size: 1, dots: [0] }, :raw)
+  expect frame.size == 17
+  with_server(() => {
+    expect send("a", with_tabs_and_cr(printer_line(pretend))) == "ok\n"
+    expect exchange("a", with_tabs_and_cr("page kind=blank width=8 height=1 seed=0\n"))
+      == concat([header, frame])
+    expect send("a", with_tabs_and_cr("got 0\nfreed 0\n")) == "start\ndone\n"
   })
 }
 

@@ -127,6 +127,19 @@ fn is_closed_at(time: Duration) -> Bool {
   write_bytes("a", "", 1ms).is_closed()
 }
 
+test "after a sheet of one band, the minute of silence also begins when the paper stops"
+    with scenarios {
+  with_server(() => {
+    // The paper starts 16 s after `start` is sent, which takes a round trip and 6 bytes.
+    describe("a", Printer { ..pretend, link: 1, round_trip_ns: 10_000_000_000 })
+    expect send("a", "page kind=blank width=8 height=1 seed=1\n").contains(" bands=1 lead=1\n")
+    expect send("a", "got 0\nfreed 0\n") == "start\ndone\n"
+    done_at = scene_time()
+    expect not is_closed_at(done_at + 75s)
+    expect is_closed_at(done_at + 76.5s)
+  })
+}
+
 // The first two are in the scene's time, as the printer sees them.
 data Ending { done_at: Duration, paper_stops_at: Duration, band_time: Duration }
 
