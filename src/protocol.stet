@@ -63,6 +63,8 @@ fn read_page(edit fields: Fields) -> Page {
   }
 }
 
+type Flag = Int where it is 0 | 1
+
 fn read_printer(edit fields: Fields) -> Printer {
   figures = Printer {
     link: fields.number("link", n => LinkSpeed.of(n)),
@@ -77,14 +79,9 @@ fn read_printer(edit fields: Fields) -> Printer {
     changes_ns: fields.cost("changes_ns"),
   }
 
-  mixed = fields.flag("mixed")
+  mixed = (fields.optional_number("mixed", n => Flag.of(n)) else 0) == 1
   if mixed and figures.band_rows % mixed_rows_step != 0 { fail Violation.uneven_bands }
-  spare: Spare = if fields.find("spare") is none {
-    0
-  } else {
-    fields.number("spare", n => Spare.of(n))
-  }
-
+  spare = fields.optional_number("spare", n => Spare.of(n)) else 0
   Printer { ..figures, mixed, spare }
 }
 
@@ -104,10 +101,9 @@ fn Fields.number<T>(edit self, name: Str, in_range: fn(Int) -> T?) -> T {
   in_range(number) else fail Violation.bad_field(name)
 }
 
-fn Fields.cost(edit self, name: Str) -> Cost { @number(name, n => Cost.of(n)) }
-
-// A flag is 0 or 1, and 0 if it's left out.
-fn Fields.flag(edit self, name: Str) -> Bool {
-  if @find(name) is none { return false }
-  @number(name, n => if n is 0 | 1 { some(n == 1) } else { none })
+// Returns none if the field is left out, but still fails if it's there and wrong.
+fn Fields.optional_number<T>(edit self, name: Str, in_range: fn(Int) -> T?) -> T? {
+  if @find(name) is none { none } else { some(@number(name, in_range)) }
 }
+
+fn Fields.cost(edit self, name: Str) -> Cost { @number(name, n => Cost.of(n)) }

@@ -54,6 +54,11 @@ test "spare is from 0 to 20480, and 0 if it's left out" {
   }
 }
 
+test "a mistake about mixed is told before one about spare" {
+  expect parse_request("{hello} spare=few mixed=2") fails :bad_field("mixed")
+  expect parse_request("{hello} spare=few mixed=1") fails :uneven_bands
+}
+
 test "anything else isn't a command" {
   expect parse_request(each("", "  ", "PRINTER", "GET / HTTP/1.1")) fails :unknown_command
   expect parse_request([0xff]) fails :unknown_command
