@@ -2,9 +2,6 @@
 // sharpness.
 part of sheet
 
-// The scales of a mixed sheet's light and heavy bands, and how many are heavy.
-pub data Mix { light: Scale, heavy: Scale, heavy_bands: Size }
-
 // The light and heavy scales, best first.
 const scale_pairs: [(Scale, Scale); 6] = [(1, 2), (1, 4), (1, 8), (2, 4), (2, 8), (4, 8)]
 

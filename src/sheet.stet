@@ -5,6 +5,7 @@ part keeping_up, mixing, proofs/sheet
 import ./band { Band, Encoding, RowCount, Zoom }
 import ./bitmap { Bitmap, Height, Scale, Width }
 import ./intake { Asked, Intake, SheetLine }
+import ./notice { Mix, Notice, announced_scale }
 import ./printer { Cost, Printer, Spare }
 import ./schedule { Load, Pace, Shortfall, Timetable }
 
@@ -31,7 +32,7 @@ const mixed_lines_size = 160
 // How long the sheet would take if sending, decoding and printing never overlapped.
 pub fn Prepared.longest_time(self) -> Duration {
   pace = @sheet.pace
-  lines = if @mix is none { lines_size } else { mixed_lines_size }
+  lines = if @is_mixed() { mixed_lines_size } else { lines_size }
   var total = schedule.transfer_ns(lines, pace.link).ceil_div(1000) * 1us
   for load in @sheet.loads {
     working_ns = schedule.transfer_ns(load.size, pace.link) + load.decode_ns
@@ -57,8 +58,10 @@ pub fn Sheet.trailing_time(self) -> Duration {
 // printer with a fast link and a slow processor may only keep up with frames that decode quickly.
 type Preference = smallest | quickest
 
-// The notice says why the page couldn't keep up at full resolution.
-pub data Prepared { sheet: Sheet, notice: Shortfall?, mix: Mix? = none }
+// A sheet that's all at full resolution has no notice.
+pub data Prepared { sheet: Sheet, notice: Notice? }
+
+pub fn Prepared.is_mixed(self) -> Bool { @notice is some(:mixed(_, _)) }
 
 // Spare bands are added last, so that they have no say in the scales, the encodings or a refusal.
 pub fn prepare(page: Bitmap, printer: Printer) -> Prepared fails Shortfall {
@@ -85,7 +88,7 @@ fn Sheet.add_spare(edit self, spare: Spare) {
 // Whether the two differ in nothing but their timetables, and `asked` has the spare bands that fit.
 spec fn only_adds_spare(asked: Prepared, unasked: Prepared, spare: Spare) -> Bool {
   (longer, least) = (asked.sheet, unasked.sheet)
-  (asked.notice, asked.mix) == (unasked.notice, unasked.mix)
+  asked.notice == unasked.notice
     and (longer.width, longer.height) == (least.width, least.height)
     and (longer.scale, longer.band_rows) == (least.scale, least.band_rows)
     and longer.frames == least.frames
@@ -113,22 +116,18 @@ spec fn memory_at_start(sheet: Sheet) -> Int {
 // A printer never takes an undamaged sheet for a wrong one, or one of its bands for out of place.
 pub proof fn sheet_is_taken(page: Bitmap, printer: Printer) {
   claim if prepare(page, printer) returns prepared {
-    announced_scale(prepared) == prepared.sheet.scale and is_taken(prepared.sheet, page, printer)
+    announced_scale(prepared.notice) == prepared.sheet.scale
+      and is_taken(prepared.sheet, page, printer)
   }
 
   spec unasked = Printer { ..printer, spare: 0 }
   if choose(page, unasked) returns chosen {
-    if chosen.mix is some(mix) {
+    if chosen.notice is some(:mixed(mix, _)) {
       strips_are_taken(chosen.sheet, page, unasked, mix.heavy)
     } else {
       page_is_taken(chosen.sheet, page, unasked)
     }
   }
-}
-
-spec fn announced_scale(prepared: Prepared) -> Scale {
-  if prepared.notice is none { return 1 }
-  prepared.mix?.light else prepared.sheet.scale
 }
 
 spec fn is_taken(sheet: Sheet, page: Bitmap, printer: Printer) -> Bool {
@@ -147,11 +146,13 @@ fn choose(page: Bitmap, printer: Printer) -> Prepared fails Shortfall {
   // Any page that isn't mixed gets just the answer that it would without asking.
   claim succeeds == (at_one_scale(page, unmixed) succeeds)
   claim if fails told { at_one_scale(page, unmixed) fails reason and reason == told }
-  claim if succeeds and result.mix is none { result == at_one_scale(page, unmixed) }
+  claim if succeeds and result.notice is not some(:mixed(_, _)) {
+    result == at_one_scale(page, unmixed)
+  }
 
-  claim if succeeds and result.mix is some(mix) {
+  claim if succeeds and result.notice is some(:mixed(mix, reason)) {
     printer.mixed
-      and result.notice == some(page_shortfall(page, unmixed, 1))
+      and reason == page_shortfall(page, unmixed, 1)
       and mix.heavy <= at_one_scale(page, unmixed).sheet.scale
       and shows_mix(result.sheet, mix, page, printer)
       and suits(result.sheet, printer)
@@ -163,7 +164,7 @@ fn choose(page: Bitmap, printer: Printer) -> Prepared fails Shortfall {
       every heavy: Scale {
         if light < heavy <= at_one_scale(page, unmixed).sheet.scale
             and mix_keeps_up(page, printer, light, heavy) {
-          result.mix is some(mix) and is_no_worse(mix, light, heavy)
+          result.notice is some(:mixed(mix, _)) and is_no_worse(mix, light, heavy)
         }
       }
     }
@@ -175,9 +176,9 @@ fn choose(page: Bitmap, printer: Printer) -> Prepared fails Shortfall {
   // Clearing the flag makes this the very answer that a printer which didn't ask would get.
   uniform = at_one_scale(page, Printer { ..printer, mixed: false })
   if printer.mixed
-      and uniform.sheet.scale > 1
-      and best_mix(page, printer, uniform.sheet.scale) is some((mixed, mix)) {
-    return Prepared { sheet: mixed, notice: uniform.notice, mix }
+      and uniform.notice is some(:reduced(scale, reason))
+      and best_mix(page, printer, scale) is some((mixed, mix)) {
+    return Prepared { sheet: mixed, notice: :mixed(mix, reason) }
   }
 
   uniform
@@ -189,8 +190,6 @@ fn at_one_scale(page: Bitmap, printer: Printer) -> Prepared fails Shortfall {
     shows_page(result.sheet, page) and suits(result.sheet, printer)
   }
 
-  claim if succeeds { result.mix is none }
-  claim if succeeds { (result.notice is not none) == (result.sheet.scale > 1) }
   claim every scale: Scale {
     if at_scale(page, printer, scale) succeeds { succeeds and result.sheet.scale <= scale }
   }
@@ -201,8 +200,16 @@ fn at_one_scale(page: Bitmap, printer: Printer) -> Prepared fails Shortfall {
     if page_keeps_up(page, printer, scale) { succeeds and result.sheet.scale <= scale }
   }
 
-  // A notice says what's short at full resolution, and a refusal says what's short at an eighth.
-  claim if succeeds and result.notice is some(told) { told == page_shortfall(page, printer, 1) }
+  // Just a reduced sheet has a notice, which gives its scale and what's short at full resolution.
+  claim if succeeds {
+    if result.sheet.scale == 1 {
+      result.notice is none
+    } else {
+      result.notice == some(:reduced(result.sheet.scale, page_shortfall(page, printer, 1)))
+    }
+  }
+
+  // A refusal says what's short at an eighth.
   claim if fails told { told == page_shortfall(page, printer, 8) }
 
   // So every page ends in a sheet or a refusal.
@@ -214,7 +221,7 @@ fn at_one_scale(page: Bitmap, printer: Printer) -> Prepared fails Shortfall {
       at_scale(page, printer, 4) catch _ { at_scale(page, printer, 8) }
     }
 
-    return Prepared { sheet: reduced, notice: reason }
+    return Prepared { notice: :reduced(reduced.scale, reason), sheet: reduced }
   }
 
   Prepared { sheet: full, notice: none }

@@ -74,7 +74,7 @@ test "a coarser band takes its place in the sheet, and is charged for its own do
 }
 
 // Returns the scale and the notice for a page of noise.
-fn outcome(printer: Printer) -> (Int, Shortfall?) {
+fn outcome(printer: Printer) -> (Int, Notice?) {
   prepared = prepare(bitmap_of(noise(100 * 400)), printer)
   (prepared.sheet.scale, prepared.notice)
 }
@@ -82,15 +82,15 @@ fn outcome(printer: Printer) -> (Int, Shortfall?) {
 test "a slower link gets a lower resolution, and at last a refusal" {
   small = Printer { ..quick, memory: 1300 }
   expect outcome(small) == (1, none)
-  expect outcome(Printer { ..small, link: 100_000_000 }) == (2, some(:link))
-  expect outcome(Printer { ..small, link: 20_000_000 }) == (4, some(:link))
-  expect outcome(Printer { ..small, link: 3_000_000 }) == (8, some(:link))
+  expect outcome(Printer { ..small, link: 100_000_000 }) == (2, some(:reduced(2, :link)))
+  expect outcome(Printer { ..small, link: 20_000_000 }) == (4, some(:reduced(4, :link)))
+  expect outcome(Printer { ..small, link: 3_000_000 }) == (8, some(:reduced(8, :link)))
   expect outcome(Printer { ..small, link: 1000 }) fails :link
 }
 
 test "too little memory or slow decoding also lowers the resolution" {
-  expect outcome(Printer { ..quick, memory: 1215 }) == (2, some(:memory))
-  expect outcome(Printer { ..quick, read_ns: 10 }) == (2, some(:decoding))
+  expect outcome(Printer { ..quick, memory: 1215 }) == (2, some(:reduced(2, :memory)))
+  expect outcome(Printer { ..quick, read_ns: 10 }) == (2, some(:reduced(2, :decoding)))
   expect outcome(Printer { ..quick, memory: 1215, setup_ns: 8001 }) fails :decoding
 }
 
@@ -131,7 +131,8 @@ test "the light bands get the best scale that keeps up, and then the heavy ones"
     (200, 4_000_000, 4, 8),
   )
   prepared = prepare(framed_noise(), Printer { ..mixing, memory, link })
-  expect prepared.mix == Mix { light, heavy, heavy_bands: 100 } and prepared.sheet.scale == light
+  expect prepared.notice is some(:mixed(mix, _)) and mix == Mix { light, heavy, heavy_bands: 100 }
+  expect prepared.sheet.scale == light
   (finer, coarser) = (framed_noise().reduced(light), framed_noise().reduced(heavy))
   for index, frame in prepared.sheet.frames {
     expect band.decode(frame)
@@ -148,7 +149,7 @@ test "a sheet isn't mixed if its heavy bands would be coarser than with one scal
   printer = Printer { ..mixing, memory: 1600 + 200 }
   expect best_mix(framed_noise(), printer, 4)?.1 == Mix { light: 1, heavy: 4, heavy_bands: 100 }
   prepared = prepare(framed_noise(), printer)
-  expect prepared.mix is none and prepared.sheet.scale == 2
+  expect not prepared.is_mixed() and prepared.sheet.scale == 2
 }
 
 test "a sheet isn't mixed if it keeps up in full, or its bands are all of one sort" {
@@ -158,7 +159,7 @@ test "a sheet isn't mixed if it keeps up in full, or its bands are all of one so
     (bitmap_of(List.filled(16_000, u8(0))), 200, 4),
   )
   prepared = prepare(page, Printer { ..mixing, memory })
-  expect prepared.mix is none and prepared.sheet.scale == scale
+  expect not prepared.is_mixed() and prepared.sheet.scale == scale
   expect prepared == prepare(page, Printer { ..mixing, memory, mixed: false })
 }
 
@@ -168,6 +169,6 @@ test "a mixed sheet is given time for its longer notice" {
   page = bitmap_of(concat([List.filled(800, u8(0)), noise(800)]))
   prepared = prepare(page, Printer { ..mixing, link: 1, memory: 2100 })
   frames_size = prepared.sheet.loads.sum(load => load.size)
-  expect prepared.mix is not none
+  expect prepared.is_mixed()
   expect prepared.longest_time() >= (longest_lines.size + frames_size) * 1s
 }

@@ -12,7 +12,7 @@ import ./page { Page }
 import ./printer { Printer }
 import ./protocol { Violation }
 import ./schedule { Shortfall }
-import ./sheet { Mix, Prepared, Sheet }
+import ./sheet { Prepared, Sheet }
 
 const max_line_size = 1024
 
@@ -122,8 +122,8 @@ fn print_page(edit connection: Connection, page: Page, printer: Printer) -> Mono
   claim before send_sheet(_, sent, _) {
     any prepare_page(_, _) returned prepared {
       prepared.sheet == sent
-        and if prepared.notice is some(reason) {
-          any send(_, bytes) returned _ { is_notice(bytes, sent.scale, prepared.mix, reason) }
+        and if prepared.notice is some(notice) {
+          any send(_, bytes) returned _ { notice.is_told_by(bytes) }
         } else {
           send never called
         }
@@ -135,9 +135,7 @@ fn print_page(edit connection: Connection, page: Page, printer: Printer) -> Mono
     return none
   }
 
-  if prepared.notice is some(reason) {
-    send(edit connection, notice_line(prepared.sheet.scale, prepared.mix, reason))
-  }
+  if prepared.notice is some(notice) { send(edit connection, notice.line()) }
 
   // A slow printer is rightly silent for long stretches, so the limit is on the sheet as a whole.
   // It also has to keep its place, since hanging up on it would spoil a sheet.
@@ -167,26 +165,6 @@ fn prepare_page(page: Page, printer: Printer) -> Frozen<Prepared> {
   }
 
   computed else fail NoRoom {}
-}
-
-fn notice_line(scale: Scale, mix: Mix?, reason: Shortfall) -> Text {
-  claim is_notice(result.bytes, scale, mix, reason)
-
-  if mix is some(Mix { light, heavy, heavy_bands }) {
-    "notice mixed light={light} heavy={heavy} heavy_bands={heavy_bands} reason={reason.name}\n"
-  } else {
-    "notice reduced scale={scale} reason={reason.name}\n"
-  }
-}
-
-spec fn is_notice(bytes: [u8], scale: Scale, mix: Mix?, reason: Shortfall) -> Bool {
-  opaque
-  if mix is some(Mix { light, heavy, heavy_bands }) {
-    bytes
-      == "notice mixed light={light} heavy={heavy} heavy_bands={heavy_bands} reason={reason.name}\n".bytes
-  } else {
-    bytes == "notice reduced scale={scale} reason={reason.name}\n".bytes
-  }
 }
 
 fn send_sheet(edit connection: Connection, prepared: Sheet, deadline: MonotonicTime) {
