@@ -25,43 +25,12 @@ pub type Sheet {
   claim @loads.size == @frames.size <= schedule.max_bands
   claim every index, frame in @frames { @loads[index].size == frame.size }
 
-// The most that a sheet's lines come to, from its notice to `done`.
-const lines_size = 128
-const mixed_lines_size = 160
-
-// How long the sheet would take if sending, decoding and printing never overlapped.
-pub fn Prepared.longest_time(self) -> Duration {
-  pace = @sheet.pace
-  lines = if @is_mixed() { mixed_lines_size } else { lines_size }
-  var total = schedule.transfer_ns(lines, pace.link).ceil_div(1000) * 1us
-  for load in @sheet.loads {
-    working_ns = schedule.transfer_ns(load.size, pace.link) + load.decode_ns
-    total += (working_ns + pace.round_trip_ns + pace.band_ns).ceil_div(1000) * 1us
-  }
-
-  total
-}
-
-// How long it takes from sending the line that starts the paper until the last report is back.
-pub fn Sheet.moving_time(self) -> Duration {
-  starting_ns = schedule.transfer_ns("start\n".size, @pace.link) + @pace.round_trip_ns
-  (starting_ns + @loads.size * @pace.band_ns).ceil_div(1000) * 1us
-}
-
-// How long the paper may go on moving after the last report. That comes once the last band but one
-// has begun to print, or before the start if there's only one.
-pub fn Sheet.trailing_time(self) -> Duration {
-  if @loads.size == 1 { @moving_time() } else { (2 * @pace.band_ns).ceil_div(1000) * 1us }
-}
-
 // How to choose a band's encoding. Small frames make the most of the link and the memory, but a
 // printer with a fast link and a slow processor may only keep up with frames that decode quickly.
 type Preference = smallest | quickest
 
 // A sheet that's all at full resolution has no notice.
 pub data Prepared { sheet: Sheet, notice: Notice? }
-
-pub fn Prepared.is_mixed(self) -> Bool { @notice is some(:mixed(_, _)) }
 
 // Spare bands are added last, so that they have no say in the scales, the encodings or a refusal.
 pub fn prepare(page: Bitmap, printer: Printer) -> Prepared fails Shortfall {

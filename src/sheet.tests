@@ -149,7 +149,7 @@ test "a sheet isn't mixed if its heavy bands would be coarser than with one scal
   printer = Printer { ..mixing, memory: 1600 + 200 }
   expect best_mix(framed_noise(), printer, 4)?.1 == Mix { light: 1, heavy: 4, heavy_bands: 100 }
   prepared = prepare(framed_noise(), printer)
-  expect not prepared.is_mixed() and prepared.sheet.scale == 2
+  expect prepared.notice is not some(:mixed(_, _)) and prepared.sheet.scale == 2
 }
 
 test "a sheet isn't mixed if it keeps up in full, or its bands are all of one sort" {
@@ -159,16 +159,6 @@ test "a sheet isn't mixed if it keeps up in full, or its bands are all of one so
     (bitmap_of(List.filled(16_000, u8(0))), 200, 4),
   )
   prepared = prepare(page, Printer { ..mixing, memory })
-  expect not prepared.is_mixed() and prepared.sheet.scale == scale
+  expect prepared.notice is not some(:mixed(_, _)) and prepared.sheet.scale == scale
   expect prepared == prepare(page, Printer { ..mixing, memory, mixed: false })
-}
-
-test "a mixed sheet is given time for its longer notice" {
-  longest_lines = "notice mixed light=1 heavy=2 heavy_bands=2559 reason=decoding\n"
-    + "sheet width=16384 height=20480 scale=1 band_rows=1024 bands=2560 lead=2560\nstart\ndone\n"
-  page = bitmap_of(concat([List.filled(800, u8(0)), noise(800)]))
-  prepared = prepare(page, Printer { ..mixing, link: 1, memory: 2100 })
-  frames_size = prepared.sheet.loads.sum(load => load.size)
-  expect prepared.is_mixed()
-  expect prepared.longest_time() >= (longest_lines.size + frames_size) * 1s
 }

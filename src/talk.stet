@@ -13,6 +13,7 @@ import ./printer { Printer }
 import ./protocol { Violation }
 import ./schedule { Shortfall }
 import ./sheet { Prepared, Sheet }
+import ./time_limits
 
 const max_line_size = 1024
 
@@ -137,16 +138,14 @@ fn print_page(edit connection: Connection, page: Page, printer: Printer) -> Mono
 
   if prepared.notice is some(notice) { send(edit connection, notice.line()) }
 
-  // A slow printer is rightly silent for long stretches, so the limit is on the sheet as a whole.
-  // It also has to keep its place, since hanging up on it would spoil a sheet.
-  time_limit = 60s + prepared.longest_time() * 2
+  time_limit = time_limits.for_sheet(prepared)
   deadline = Clock.monotonic() + time_limit
   (connection.read_timeout, connection.write_timeout) = (time_limit, time_limit)
-  connection.evict_when_full = :never
+  connection.evict_when_full = :never  // Hanging up on it would spoil a sheet.
   tasks.limit_waits(time_limit, () => send_sheet(edit connection, prepared.sheet, deadline))
   (connection.read_timeout, connection.write_timeout) = (none, none)
   connection.evict_when_full = options.evict_when_full
-  Clock.monotonic() + prepared.sheet.trailing_time()
+  Clock.monotonic() + time_limits.trailing_time(prepared.sheet)
 }
 
 // The whole page is encoded before any of it is sent, and on another thread, so that this one is
@@ -227,7 +226,7 @@ fn send_sheet(edit connection: Connection, prepared: Sheet, deadline: MonotonicT
 
   time_left = deadline - Clock.monotonic()
   if listener.is_stopping() { fail listener.EndReason.draining }
-  if time_left < prepared.moving_time() { fail listener.EndReason.idle }
+  if time_left < time_limits.moving_time(prepared) { fail listener.EndReason.idle }
 
   // Paper can't stop, so from here on a shutdown has to wait.
   tasks.uncanceled(time_left, () => {
