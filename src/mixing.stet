@@ -82,12 +82,3 @@ fn heavy_bands_of(reduced: Bitmap, are_heavy: [Bool], rows: RowCount, zoom: Zoom
     none
   })
 }
-
-// Asking for a mixed sheet never gets a page refused, and never makes any band coarser.
-pub proof fn mixing_does_no_harm(page: Bitmap, printer: Printer) {
-  claim if prepare(page, Printer { ..printer, mixed: false }) returns unasked {
-    prepare(page, printer) returns asked and every frame in asked.sheet.frames {
-      band.decode(frame) returns decoded and decoded.zoom * asked.sheet.scale <= unasked.sheet.scale
-    }
-  }
-}

@@ -1,6 +1,7 @@
-// Prepares a page for one printer: it chooses the resolution and each band's encoding, and plans
-// the start.
-part keeping_up, mixing, proofs/sheet
+// Prepares a page for one printer. This file chooses the resolution, mixing.stet tries two at once,
+// and encodings.stet makes the frames. The terms that their claims use are in specs/.
+part encodings, mixing
+part specs/contents, specs/keeping_up, specs/mixing, specs/no_harm, proofs/sheet
 
 import ./band { Band, Encoding, RowCount, Zoom }
 import ./bitmap { Bitmap, Height, Scale, Width }
@@ -25,10 +26,6 @@ pub type Sheet {
   claim @loads.size == @frames.size <= schedule.max_bands
   claim every index, frame in @frames { @loads[index].size == frame.size }
 
-// How to choose a band's encoding. Small frames make the most of the link and the memory, but a
-// printer with a fast link and a slow processor may only keep up with frames that decode quickly.
-type Preference = smallest | quickest
-
 // A sheet that's all at full resolution has no notice.
 pub data Prepared { sheet: Sheet, notice: Notice? }
 
@@ -52,60 +49,6 @@ pub fn prepare(page: Bitmap, printer: Printer) -> Prepared fails Shortfall {
 
 fn Sheet.add_spare(edit self, spare: Spare) {
   @times = schedule.with_spare(@times, @loads, @pace, spare)
-}
-
-// Whether the two differ in nothing but their timetables, and `asked` has the spare bands that fit.
-spec fn only_adds_spare(asked: Prepared, unasked: Prepared, spare: Spare) -> Bool {
-  (longer, least) = (asked.sheet, unasked.sheet)
-  asked.notice == unasked.notice
-    and (longer.width, longer.height) == (least.width, least.height)
-    and (longer.scale, longer.band_rows) == (least.scale, least.band_rows)
-    and longer.frames == least.frames
-    and longer.loads == least.loads
-    and longer.pace == least.pace
-    and schedule.has_spare(longer.times.lead, least.times.lead, spare, least.loads, least.pace)
-}
-
-// Asking for spare bands never gets a page refused, changes a frame or starts a sheet sooner. Nor
-// does it have a sheet wait for more bands than were asked for, or than the printer can hold.
-pub proof fn spare_does_no_harm(page: Bitmap, printer: Printer) {
-  claim if prepare(page, Printer { ..printer, spare: 0 }) returns unasked {
-    prepare(page, printer) returns asked
-      and asked.sheet.frames == unasked.sheet.frames
-      and 0 <= asked.sheet.times.lead - unasked.sheet.times.lead <= printer.spare
-      and memory_at_start(asked.sheet) <= printer.memory
-  }
-}
-
-spec fn memory_at_start(sheet: Sheet) -> Int {
-  2 * sheet.band_rows * ((sheet.width + 7) / 8)
-    + schedule.bytes_of(sheet.loads, 1, sheet.times.lead)
-}
-
-// A printer never takes an undamaged sheet for a wrong one, or one of its bands for out of place.
-pub proof fn sheet_is_taken(page: Bitmap, printer: Printer) {
-  claim if prepare(page, printer) returns prepared {
-    announced_scale(prepared.notice) == prepared.sheet.scale
-      and is_taken(prepared.sheet, page, printer)
-  }
-
-  spec unasked = Printer { ..printer, spare: 0 }
-  if choose(page, unasked) returns chosen {
-    if chosen.notice is some(:mixed(mix, _)) {
-      strips_are_taken(chosen.sheet, page, unasked, mix.heavy)
-    } else {
-      page_is_taken(chosen.sheet, page, unasked)
-    }
-  }
-}
-
-spec fn is_taken(sheet: Sheet, page: Bitmap, printer: Printer) -> Bool {
-  asked = Asked { width: page.width, height: page.height, band_rows: printer.band_rows }
-  Sheet { width, height, scale, band_rows, frames, .. } = sheet
-  line = SheetLine { width, height, scale, band_rows, bands: frames.size }
-  Intake.new(asked, scale, line) succeeds and every place, frame in frames {
-    band.decode(frame) returns decoded and decoded.index == place
-  }
 }
 
 // A page that has to be reduced goes as a mixed sheet if the printer takes those, and one keeps up.
@@ -209,203 +152,4 @@ fn at_scale(page: Bitmap, printer: Printer, scale: Scale) -> Sheet fails Shortfa
   } else {
     fit(page.reduced(scale), [], printer, scale)
   }
-}
-
-// Where `coarser` has a band, it's sent in place of the bitmap's own.
-fn fit(bitmap: Bitmap, coarser: [Band?], printer: Printer, scale: Scale) -> Sheet fails Shortfall {
-  claim if succeeds {
-    result.scale == scale and shows(result, bitmap, coarser) and suits(result, printer)
-  }
-
-  claim if keeps_up(bitmap, coarser, printer, scale) { succeeds }
-  claim if fails reason { reason == shortfall(bitmap, coarser, printer, scale) }
-
-  encode_page(bitmap, coarser, printer, scale, :smallest) catch _ {
-    encode_page(bitmap, coarser, printer, scale, :quickest)
-  }
-}
-
-fn band_at(bitmap: Bitmap, coarser: [Band?], band_rows: RowCount, index: Int) -> Band {
-  require 0 <= index < bitmap.band_count(band_rows)
-
-  // The claims on a sheet of one scale share this function, and rely on it to give the page's band.
-  claim if coarser.is_empty() { result == bitmap.band(band_rows, index) }
-
-  if coarser.get(index) is some(some(coarse)) { coarse } else { bitmap.band(band_rows, index) }
-}
-
-spec fn shows_page(sheet: Sheet, page: Bitmap) -> Bool {
-  if sheet.scale == 1 { return shows(sheet, page, []) }
-  page.reduced(sheet.scale) returns _ and shows(sheet, page.reduced(sheet.scale), [])
-}
-
-// Whether the frames are these bands, all of them and in order.
-spec fn shows(sheet: Sheet, bitmap: Bitmap, coarser: [Band?]) -> Bool {
-  sheet.width == bitmap.width
-    and sheet.height == bitmap.height
-    and sheet.frames.size == bitmap.band_count(sheet.band_rows)
-    and every index, frame in sheet.frames {
-      band.carries(frame, band_at(bitmap, coarser, sheet.band_rows, index))
-    }
-}
-
-// Whether the sheet was planned with this printer's figures.
-spec fn suits(sheet: Sheet, printer: Printer) -> Bool {
-  row_size = (sheet.width + 7) / 8
-  sheet.band_rows == rows_at(printer, sheet.scale)
-    and sheet.pace.link == printer.link
-    and sheet.pace.round_trip_ns == printer.round_trip_ns
-    and sheet.pace.band_ns == sheet.band_rows * sheet.scale * printer.row_ns
-    and sheet.pace.room + 2 * sheet.band_rows * row_size == printer.memory
-    and every index, frame in sheet.frames {
-      band.decode(frame) returns decoded
-        and sheet.loads[index].decode_ns == decode_ns(frame, decoded.dots.size, printer)
-    }
-}
-
-// What a frame costs to decode, going by the encoding in its header.
-spec fn decode_ns(frame: [u8], decoded_size: Int, printer: Printer) -> Int {
-  byte_ns = match frame.get(1).map(form => form % 4) {
-    some(0) => printer.raw_ns
-    some(1) => printer.runs_ns
-    else => printer.changes_ns
-  }
-
-  printer.setup_ns + frame.size * printer.read_ns + decoded_size * byte_ns
-}
-
-fn encode_page(
-  bitmap: Bitmap,
-  coarser: [Band?],
-  printer: Printer,
-  scale: Scale,
-  preference: Preference,
-) -> Sheet fails Shortfall {
-  claim if succeeds {
-    result.scale == scale and shows(result, bitmap, coarser) and suits(result, printer)
-  }
-
-  claim if succeeds {
-    are_preferred(result.loads, bitmap, coarser, printer, scale, preference)
-  }
-
-  claim if keeps_up_as(bitmap, coarser, printer, scale, preference) { succeeds }
-  claim if fails reason { reason == shortfall(bitmap, coarser, printer, scale) }
-
-  // A band covers about as much paper at every resolution.
-  band_rows: RowCount = printer.band_rows.ceil_div(scale)
-
-  // One decoded band is being printed while the next is decoded.
-  room = Size.of(printer.memory - 2 * band_rows * bitmap.row_size()) else fail Shortfall.memory
-  band_ns = band_rows * scale * printer.row_ns
-  pace = Pace { link: printer.link, round_trip_ns: printer.round_trip_ns, room, band_ns }
-
-  var frames = List<List<u8>>(), loads = List<Load>()
-  for index in 0..bitmap.band_count(band_rows) {
-    invariant frames.size == index and loads.size == index
-    invariant every done, load in loads {
-      is_best(load, band_at(bitmap, coarser, band_rows, done), printer, pace, preference)
-    }
-
-    Encoded { frame, load } =
-      take encode_best(band_at(bitmap, coarser, band_rows, index), printer, pace, preference)
-    frames.push(frame)
-    loads.push(load)
-  }
-
-  prove pace == pace_at(bitmap, printer, scale) and band_rows == rows_at(printer, scale)
-
-  // Whatever timetable is safe for other preferred encodings is safe for these.
-  prove every others: List<Load> {
-    every times: Timetable {
-      if are_preferred(others, bitmap, coarser, printer, scale, preference)
-          and schedule.is_safe(times, others, pace) {
-        schedule.is_safe(times, loads, pace)
-      }
-    }
-  } by {
-    prove every index in 0..loads.size {
-      loads[index].size <= pace.room
-        and (index == 0
-          or (loads[index].size <= others[index].size
-            and loads[index].decode_ns <= others[index].decode_ns))
-    } by {
-      best_is_no_heavier(
-        loads[index],
-        others[index],
-        band_at(bitmap, coarser, band_rows, index),
-        printer,
-        pace,
-        preference,
-      )
-    }
-
-    schedule.lighter_is_safe(times, loads, others, pace)
-  }
-
-  times = schedule.plan(loads, pace)
-  Sheet { scale, width: bitmap.width, height: bitmap.height, band_rows, frames, loads, pace, times }
-}
-
-data Encoded { frame: List<u8>, load: Load }
-
-spec fn is_encoding_of(encoded: Encoded, source: Band, printer: Printer) -> Bool {
-  band.carries(encoded.frame, source)
-    and encoded.load.size == encoded.frame.size
-    and encoded.load.decode_ns == decode_ns(encoded.frame, source.dots.size, printer)
-}
-
-spec fn is_best(
-  load: Load,
-  source: Band,
-  printer: Printer,
-  pace: Pace,
-  preference: Preference,
-) -> Bool {
-  is_preferred(load, source, printer, pace, preference)
-    // An encoding that doesn't fit, or is too slow to decode, is only used if there's no better.
-    and (load.size <= pace.room) == can_fit(source, printer, pace)
-    and is_usable(load, pace) == can_be_used(source, printer, pace)
-    // Of two frames of one size, it's the one that decodes sooner.
-    and every other in loads_of(source, printer) {
-      if other.size == load.size { load.decode_ns <= other.decode_ns }
-    }
-}
-
-fn encode_best(source: Band, printer: Printer, pace: Pace, preference: Preference) -> Encoded {
-  claim is_encoding_of(result, source, printer)
-  claim is_best(result.load, source, printer, pace, preference)
-
-  var best = encode_as(source, :raw, printer)
-  for encoding in [Encoding.runs, Encoding.changes] {
-    other = encode_as(source, encoding, printer)
-    if rank(other.load, pace, preference) < rank(best.load, pace, preference) { best = other }
-  }
-
-  best
-}
-
-// Lower is better. An encoding that doesn't fit, or can't be decoded in time, is a last resort.
-fn rank(load: Load, pace: Pace, preference: Preference) -> (Bool, Bool, Int, Int) {
-  total_ns = schedule.transfer_ns(load.size, pace.link) + load.decode_ns
-  (is_too_large, is_too_slow) = (load.size > pace.room, load.decode_ns > pace.band_ns)
-  match preference {
-    :smallest => (is_too_large, is_too_slow, load.size, total_ns)
-    :quickest => (is_too_large, is_too_slow, total_ns, load.size)
-  }
-}
-
-fn encode_as(source: Band, encoding: Encoding, printer: Printer) -> Encoded {
-  claim is_encoding_of(result, source, printer)
-  claim result.load == load_of(source, encoding, printer)
-
-  frame = band.encode(source, encoding)
-  byte_ns: Cost = match encoding {
-    :raw => printer.raw_ns
-    :runs => printer.runs_ns
-    :changes => printer.changes_ns
-  }
-
-  cost = printer.setup_ns + frame.size * printer.read_ns + source.dots.size * byte_ns
-  Encoded { load: Load { size: frame.size, decode_ns: cost }, frame }
 }

@@ -1,4 +1,4 @@
-// What it means for a page to keep up with a printer, for the claims in sheet.stet. These terms
+// What it means for a page to keep up with a printer, for the claims on a sheet. These terms
 // follow README.md and NOTES.md, and don't call the code that chooses encodings or resolutions.
 part of sheet
 
@@ -56,6 +56,23 @@ spec fn is_preferred(
   options.has(load) and every other in options {
     if is_usable(other, pace) { not beats(other, load, pace, preference) }
   }
+}
+
+spec fn is_best(
+  load: Load,
+  source: Band,
+  printer: Printer,
+  pace: Pace,
+  preference: Preference,
+) -> Bool {
+  is_preferred(load, source, printer, pace, preference)
+    // An encoding that doesn't fit, or is too slow to decode, is only used if there's no better.
+    and (load.size <= pace.room) == can_fit(source, printer, pace)
+    and is_usable(load, pace) == can_be_used(source, printer, pace)
+    // Of two frames of one size, it's the one that decodes sooner.
+    and every other in loads_of(source, printer) {
+      if other.size == load.size { load.decode_ns <= other.decode_ns }
+    }
 }
 
 spec fn beats(one: Load, other: Load, pace: Pace, preference: Preference) -> Bool {
@@ -132,95 +149,4 @@ spec fn pace_at(bitmap: Bitmap, printer: Printer, scale: Scale) -> Pace {
     room: max(printer.memory - 2 * rows * ((bitmap.width + 7) / 8), 0),
     band_ns: rows * scale * printer.row_ns,
   }
-}
-
-// ## Mixed sheets
-
-// Whether the sheet is the page at the mix's two scales, and the mix counts its heavy bands.
-spec fn shows_mix(sheet: Sheet, mix: Mix, page: Bitmap, printer: Printer) -> Bool {
-  sheet.scale == mix.light
-    and mix.light < mix.heavy
-    and has_both_sorts(page, printer)
-    and mix.heavy_bands == heavy_count(page, printer)
-    and shows_strips(sheet, page, printer, mix.heavy)
-}
-
-// Whether each frame is its strip of the whole page at that band's scale, and says which scale.
-spec fn shows_strips(sheet: Sheet, page: Bitmap, printer: Printer, heavy: Scale) -> Bool {
-  sheet.width == page.width.ceil_div(sheet.scale)
-    and sheet.height == page.height.ceil_div(sheet.scale)
-    and sheet.frames.size == page.band_count(printer.band_rows)
-    and every index, frame in sheet.frames {
-      scale = if is_heavy_at(page, printer, index) { heavy } else { sheet.scale }
-      band.decode(frame) returns decoded
-        and band.carries(frame, decoded)
-        and is_strip(decoded, page, printer, scale, index)
-        and decoded.zoom * sheet.scale == scale
-    }
-}
-
-spec fn is_strip(found: Band, page: Bitmap, printer: Printer, scale: Scale, index: Int) -> Bool {
-  rows = rows_at(printer, scale)
-  (scale == 1 or page.reduced(scale) returns _)
-    and 0 <= index < page_at(page, scale).band_count(rows)
-    and Band { ..found, zoom: 1 } == page_at(page, scale).band(rows, index)
-}
-
-spec fn page_at(page: Bitmap, scale: Scale) -> Bitmap {
-  if scale == 1 { page } else { page.reduced(scale) }
-}
-
-// Whether the page keeps up with its light bands at one scale and its heavy bands at another.
-spec fn mix_keeps_up(page: Bitmap, printer: Printer, light: Scale, heavy: Scale) -> Bool {
-  (light == 1 or page.reduced(light) returns _) and any coarser: List<Band?> {
-    are_heavy_strips(coarser, page, printer, light, heavy)
-      and keeps_up(page_at(page, light), coarser, printer, light)
-  }
-}
-
-spec fn are_heavy_strips(
-  coarser: [Band?],
-  page: Bitmap,
-  printer: Printer,
-  light: Scale,
-  heavy: Scale,
-) -> Bool {
-  coarser.size == page.band_count(printer.band_rows) and every index, entry in coarser {
-    if is_heavy_at(page, printer, index) {
-      entry is some(found)
-        and is_strip(found, page, printer, heavy, index)
-        and found.zoom * light == heavy
-    } else {
-      entry is none
-    }
-  }
-}
-
-spec fn is_no_worse(mix: Mix, light: Scale, heavy: Scale) -> Bool {
-  mix.light < light or (mix.light == light and mix.heavy <= heavy)
-}
-
-spec fn has_both_sorts(page: Bitmap, printer: Printer) -> Bool {
-  0 < heavy_count(page, printer) < page.band_count(printer.band_rows)
-}
-
-spec fn heavy_count(page: Bitmap, printer: Printer) -> Int {
-  range_list(0, page.band_count(printer.band_rows))
-    .count(index => is_heavy_at(page, printer, index))
-}
-
-spec fn is_heavy_at(page: Bitmap, printer: Printer, index: Int) -> Bool {
-  if not (0 <= index < page.band_count(printer.band_rows)) { return false }
-  source = page.band(printer.band_rows, index)
-  4 * smallest_payload(source) > source.rows * source.row_size
-}
-
-spec fn smallest_payload(source: Band) -> Int {
-  min(payload_in(source, :raw), min(payload_in(source, :runs), payload_in(source, :changes)))
-}
-
-// A frame has 16 bytes besides its payload.
-spec fn payload_in(source: Band, encoding: Encoding) -> Int {
-  band.can_encode(source, encoding)
-  band.encode(source, encoding).size - 16
 }
