@@ -113,6 +113,9 @@ pub fn Bitmap.reduced(self, scale: Scale) -> Bitmap {
   small
 }
 
+// A claim about a reduced page never holds just because there is none.
+pub proof fn can_reduce(page: Bitmap, scale: Scale) { claim page.reduced(scale) returns _ }
+
 // No speck appears on white paper, and no hole in solid black.
 pub proof fn solid_squares_are_kept(page: Bitmap, scale: Scale, x: Size, y: Size, is_black: Bool) {
   require x * scale < page.width, y * scale < page.height

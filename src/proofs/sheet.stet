@@ -31,7 +31,6 @@ proof fn strips_are_shown(
   heavy: Scale,
 ) {
   require printer.mixed, mixed.band_rows == rows_at(printer, mixed.scale)
-  require mixed.scale == 1 or page.reduced(mixed.scale) returns _
   require are_heavy_strips(coarser, page, printer, mixed.scale, heavy)
   require shows(mixed, page_at(page, mixed.scale), coarser)
   claim shows_strips(mixed, page, printer, heavy)

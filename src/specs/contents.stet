@@ -1,9 +1,13 @@
 // What it means for a sheet to show a page and to suit a printer, for the claims on a sheet.
 part of sheet
 
+spec fn page_at(page: Bitmap, scale: Scale) -> Bitmap {
+  bitmap.can_reduce(page, scale)
+  if scale == 1 { page } else { page.reduced(scale) }
+}
+
 spec fn shows_page(sheet: Sheet, page: Bitmap) -> Bool {
-  if sheet.scale == 1 { return shows(sheet, page, []) }
-  page.reduced(sheet.scale) returns _ and shows(sheet, page.reduced(sheet.scale), [])
+  shows(sheet, page_at(page, sheet.scale), [])
 }
 
 // Whether the frames are these bands, all of them and in order.

@@ -4,8 +4,7 @@ part of sheet
 
 // Whether the page keeps up at this scale, in its smallest encodings or else in its quickest.
 spec fn page_keeps_up(page: Bitmap, printer: Printer, scale: Scale) -> Bool {
-  if scale == 1 { return keeps_up(page, [], printer, scale) }
-  page.reduced(scale) returns _ and keeps_up(page.reduced(scale), [], printer, scale)
+  keeps_up(page_at(page, scale), [], printer, scale)
 }
 
 spec fn keeps_up(bitmap: Bitmap, coarser: [Band?], printer: Printer, scale: Scale) -> Bool {
@@ -93,7 +92,7 @@ spec fn is_usable(load: Load, pace: Pace) -> Bool {
 }
 
 spec fn page_shortfall(page: Bitmap, printer: Printer, scale: Scale) -> Shortfall {
-  shortfall(if scale == 1 { page } else { page.reduced(scale) }, [], printer, scale)
+  shortfall(page_at(page, scale), [], printer, scale)
 }
 
 // What to blame if the bitmap doesn't keep up. The memory or the decoding is only blamed if no

@@ -27,18 +27,13 @@ spec fn shows_strips(sheet: Sheet, page: Bitmap, printer: Printer, heavy: Scale)
 
 spec fn is_strip(found: Band, page: Bitmap, printer: Printer, scale: Scale, index: Int) -> Bool {
   rows = rows_at(printer, scale)
-  (scale == 1 or page.reduced(scale) returns _)
-    and 0 <= index < page_at(page, scale).band_count(rows)
+  0 <= index < page_at(page, scale).band_count(rows)
     and Band { ..found, zoom: 1 } == page_at(page, scale).band(rows, index)
-}
-
-spec fn page_at(page: Bitmap, scale: Scale) -> Bitmap {
-  if scale == 1 { page } else { page.reduced(scale) }
 }
 
 // Whether the page keeps up with its light bands at one scale and its heavy bands at another.
 spec fn mix_keeps_up(page: Bitmap, printer: Printer, light: Scale, heavy: Scale) -> Bool {
-  (light == 1 or page.reduced(light) returns _) and any coarser: List<Band?> {
+  any coarser: List<Band?> {
     are_heavy_strips(coarser, page, printer, light, heavy)
       and keeps_up(page_at(page, light), coarser, printer, light)
   }
