@@ -1,50 +1,49 @@
 // Chooses each band's encoding, once the scales are given, and plans the start.
 part of sheet
 
+// What a sheet's bands are cut from.
+data Layout {
+  bitmap: read Bitmap,  // the page at the sheet's scale
+  scale: Scale,
+  // Only a mixed sheet has these. Each is sent in place of the bitmap's band with the same number.
+  heavy_strips: [Band?]? = none,
+}
+
+fn Layout.band(self, band_rows: RowCount, index: Int) -> Band {
+  require 0 <= index < @bitmap.band_count(band_rows)
+
+  // The claims on a sheet of one scale share this function, and rely on it to give the page's band.
+  claim if @heavy_strips is none { result == @bitmap.band(band_rows, index) }
+
+  if @heavy_strips is some(bands) and bands.get(index) is some(some(heavy)) { return heavy }
+  @bitmap.band(band_rows, index)
+}
+
 // How to choose a band's encoding. Small frames make the most of the link and the memory, but a
 // printer with a fast link and a slow processor may only keep up with frames that decode quickly.
 type Preference = smallest | quickest
 
-// Where `coarser` has a band, it's sent in place of the bitmap's own.
-fn fit(bitmap: Bitmap, coarser: [Band?], printer: Printer, scale: Scale) -> Sheet fails Shortfall {
+fn fit(layout: Layout, printer: Printer) -> Sheet fails Shortfall {
   claim if succeeds {
-    result.scale == scale and shows(result, bitmap, coarser) and suits(result, printer)
+    result.scale == layout.scale and shows(result, layout) and suits(result, printer)
   }
 
-  claim if keeps_up(bitmap, coarser, printer, scale) { succeeds }
-  claim if fails reason { reason == shortfall(bitmap, coarser, printer, scale) }
+  claim if keeps_up(layout, printer) { succeeds }
+  claim if fails reason { reason == shortfall(layout, printer) }
 
-  encode_page(bitmap, coarser, printer, scale, :smallest) catch _ {
-    encode_page(bitmap, coarser, printer, scale, :quickest)
-  }
+  encode_page(layout, printer, :smallest) catch _ { encode_page(layout, printer, :quickest) }
 }
 
-fn band_at(bitmap: Bitmap, coarser: [Band?], band_rows: RowCount, index: Int) -> Band {
-  require 0 <= index < bitmap.band_count(band_rows)
-
-  // The claims on a sheet of one scale share this function, and rely on it to give the page's band.
-  claim if coarser.is_empty() { result == bitmap.band(band_rows, index) }
-
-  if coarser.get(index) is some(some(coarse)) { coarse } else { bitmap.band(band_rows, index) }
-}
-
-fn encode_page(
-  bitmap: Bitmap,
-  coarser: [Band?],
-  printer: Printer,
-  scale: Scale,
-  preference: Preference,
-) -> Sheet fails Shortfall {
+fn encode_page(layout: Layout, printer: Printer, preference: Preference) -> Sheet fails Shortfall {
   claim if succeeds {
-    result.scale == scale and shows(result, bitmap, coarser) and suits(result, printer)
+    result.scale == layout.scale and shows(result, layout) and suits(result, printer)
   }
 
-  claim if succeeds {
-    are_preferred(result.loads, bitmap, coarser, printer, scale, preference)
-  }
+  claim if succeeds { are_preferred(result.loads, layout, printer, preference) }
+  claim if keeps_up_as(layout, printer, preference) { succeeds }
+  claim if fails reason { reason == shortfall(layout, printer) }
 
-  claim if keeps_up_as(bitmap, coarser, printer, scale, preference) { succeeds }
-  claim if fails reason { reason == shortfall(bitmap, coarser, printer, scale) }
+  Layout { bitmap, scale, .. } = layout
 
   // A band covers about as much paper at every resolution.
   band_rows: RowCount = printer.band_rows.ceil_div(scale)
@@ -58,43 +57,27 @@ fn encode_page(
   for index in 0..bitmap.band_count(band_rows) {
     invariant frames.size == index and loads.size == index
     invariant every done, load in loads {
-      is_best(load, band_at(bitmap, coarser, band_rows, done), printer, pace, preference)
+      is_best(load, layout.band(band_rows, done), printer, pace, preference)
     }
 
     Encoded { frame, load } =
-      take encode_best(band_at(bitmap, coarser, band_rows, index), printer, pace, preference)
+      take encode_best(layout.band(band_rows, index), printer, pace, preference)
     frames.push(frame)
     loads.push(load)
   }
 
-  prove pace == pace_at(bitmap, printer, scale) and band_rows == rows_at(printer, scale)
+  prove pace == pace_of(layout, printer) and band_rows == rows_at(printer, layout.scale)
 
   // Whatever timetable is safe for other preferred encodings is safe for these.
   prove every others: List<Load> {
     every times: Timetable {
-      if are_preferred(others, bitmap, coarser, printer, scale, preference)
+      if are_preferred(others, layout, printer, preference)
           and schedule.is_safe(times, others, pace) {
         schedule.is_safe(times, loads, pace)
       }
     }
   } by {
-    prove every index in 0..loads.size {
-      loads[index].size <= pace.room
-        and (index == 0
-          or (loads[index].size <= others[index].size
-            and loads[index].decode_ns <= others[index].decode_ns))
-    } by {
-      best_is_no_heavier(
-        loads[index],
-        others[index],
-        band_at(bitmap, coarser, band_rows, index),
-        printer,
-        pace,
-        preference,
-      )
-    }
-
-    schedule.lighter_is_safe(times, loads, others, pace)
+    best_are_safe(times, loads, others, layout, printer, preference)
   }
 
   times = schedule.plan(loads, pace)

@@ -60,20 +60,21 @@ fn at_scales(page: Bitmap, are_heavy: [Bool], printer: Printer, light: Scale, he
 
   proof as_many_bands(page.height, printer.band_rows, light)
   proof as_many_bands(page.height, printer.band_rows, heavy)
-  coarser = heavy_bands_of(page.reduced(heavy), are_heavy, printer.band_rows / heavy, heavy / light)
-  prove are_heavy_strips(coarser, page, printer, light, heavy)
+  heavy_strips =
+    heavy_strips_of(page.reduced(heavy), are_heavy, printer.band_rows / heavy, heavy / light)
+  prove are_heavy_strips(heavy_strips, page, printer, light, heavy)
   mixed = if light == 1 {
-    fit(page, coarser, printer, light)
+    fit(Layout { bitmap: page, scale: light, heavy_strips }, printer)
   } else {
-    fit(page.reduced(light), coarser, printer, light)
+    fit(Layout { bitmap: page.reduced(light), scale: light, heavy_strips }, printer)
   }
 
-  proof strips_are_shown(mixed, page, coarser, printer, heavy)
+  proof strips_are_shown(mixed, page, heavy_strips, printer, heavy)
   mixed
 }
 
 // They're cut from the whole reduced page, since a dot's threshold depends on its place in that.
-fn heavy_bands_of(reduced: Bitmap, are_heavy: [Bool], rows: RowCount, zoom: Zoom) -> List<Band?> {
+fn heavy_strips_of(reduced: Bitmap, are_heavy: [Bool], rows: RowCount, zoom: Zoom) -> List<Band?> {
   require are_heavy.size == reduced.band_count(rows)
 
   List.filled_by(are_heavy.size, index => if are_heavy[index] {

@@ -147,9 +147,10 @@ fn at_scale(page: Bitmap, printer: Printer, scale: Scale) -> Sheet fails Shortfa
   claim if page_keeps_up(page, printer, scale) { succeeds }
   claim if fails reason { reason == page_shortfall(page, printer, scale) }
 
+  // A page at full resolution is only borrowed, since a copy could take 40 MiB.
   if scale == 1 {
-    fit(page, [], printer, scale)
+    fit(Layout { bitmap: page, scale }, printer)
   } else {
-    fit(page.reduced(scale), [], printer, scale)
+    fit(Layout { bitmap: page.reduced(scale), scale }, printer)
   }
 }

@@ -67,7 +67,8 @@ test "a band's cost counts its setup, its frame and its dots" {
 test "a coarser band takes its place in the sheet, and is charged for its own dots" {
   page = bitmap_of(noise(1200))
   coarse = Band { index: 1, rows: 2, row_size: 50, dots: noise(100), zoom: 2 }
-  made = fit(page, [none, coarse, none], Printer { ..quick, raw_ns: 3 }, 1)
+  heavy_strips: List<Band?> = [none, coarse, none]
+  made = fit(Layout { bitmap: page, scale: 1, heavy_strips }, Printer { ..quick, raw_ns: 3 })
   expect made.frames.map(frame => band.decode(frame)) == [page.band(4, 0), coarse, page.band(4, 2)]
   expect made.loads[1] == Load { size: 116, decode_ns: 300 }
   expect made.pace == full_size(page, quick).pace

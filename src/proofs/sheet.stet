@@ -1,5 +1,42 @@
-// The steps behind the claims in sheet.stet and mixing.stet.
+// The steps behind the claims on a sheet.
 part of sheet
+
+proof fn best_are_safe(
+  times: Timetable,
+  best: [Load],
+  others: [Load],
+  layout: Layout,
+  printer: Printer,
+  preference: Preference,
+) {
+  require are_preferred(others, layout, printer, preference)
+  require schedule.is_safe(times, others, pace_of(layout, printer))
+  require best.size == others.size and every index, load in best {
+    source = layout.band(rows_at(printer, layout.scale), index)
+    is_best(load, source, printer, pace_of(layout, printer), preference)
+  }
+
+  claim schedule.is_safe(times, best, pace_of(layout, printer))
+
+  (rows, pace) = (rows_at(printer, layout.scale), pace_of(layout, printer))
+  prove every index in 0..best.size {
+    best[index].size <= pace.room
+      and (index == 0
+        or (best[index].size <= others[index].size
+          and best[index].decode_ns <= others[index].decode_ns))
+  } by {
+    best_is_no_heavier(
+      best[index],
+      others[index],
+      layout.band(rows, index),
+      printer,
+      pace,
+      preference,
+    )
+  }
+
+  schedule.lighter_is_safe(times, best, others, pace)
+}
 
 proof fn best_is_no_heavier(
   best: Load,
@@ -26,13 +63,18 @@ proof fn as_many_bands(height: Height, rows: RowCount, scale: Scale) {
 proof fn strips_are_shown(
   mixed: Sheet,
   page: Bitmap,
-  coarser: [Band?],
+  heavy_strips: [Band?],
   printer: Printer,
   heavy: Scale,
 ) {
   require printer.mixed, mixed.band_rows == rows_at(printer, mixed.scale)
-  require are_heavy_strips(coarser, page, printer, mixed.scale, heavy)
-  require shows(mixed, page_at(page, mixed.scale), coarser)
+  require are_heavy_strips(heavy_strips, page, printer, mixed.scale, heavy)
+  require shows(mixed, Layout {
+    bitmap: page_at(page, mixed.scale),
+    scale: mixed.scale,
+    heavy_strips,
+  })
+
   claim shows_strips(mixed, page, printer, heavy)
 
   as_many_bands(page.height, printer.band_rows, mixed.scale)

@@ -7,16 +7,16 @@ spec fn page_at(page: Bitmap, scale: Scale) -> Bitmap {
 }
 
 spec fn shows_page(sheet: Sheet, page: Bitmap) -> Bool {
-  shows(sheet, page_at(page, sheet.scale), [])
+  shows(sheet, Layout { bitmap: page_at(page, sheet.scale), scale: sheet.scale })
 }
 
 // Whether the frames are these bands, all of them and in order.
-spec fn shows(sheet: Sheet, bitmap: Bitmap, coarser: [Band?]) -> Bool {
-  sheet.width == bitmap.width
-    and sheet.height == bitmap.height
-    and sheet.frames.size == bitmap.band_count(sheet.band_rows)
+spec fn shows(sheet: Sheet, layout: Layout) -> Bool {
+  sheet.width == layout.bitmap.width
+    and sheet.height == layout.bitmap.height
+    and sheet.frames.size == layout.bitmap.band_count(sheet.band_rows)
     and every index, frame in sheet.frames {
-      band.carries(frame, band_at(bitmap, coarser, sheet.band_rows, index))
+      band.carries(frame, layout.band(sheet.band_rows, index))
     }
 }
 

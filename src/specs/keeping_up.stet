@@ -4,42 +4,33 @@ part of sheet
 
 // Whether the page keeps up at this scale, in its smallest encodings or else in its quickest.
 spec fn page_keeps_up(page: Bitmap, printer: Printer, scale: Scale) -> Bool {
-  keeps_up(page_at(page, scale), [], printer, scale)
+  keeps_up(Layout { bitmap: page_at(page, scale), scale }, printer)
 }
 
-spec fn keeps_up(bitmap: Bitmap, coarser: [Band?], printer: Printer, scale: Scale) -> Bool {
-  keeps_up_as(bitmap, coarser, printer, scale, :smallest)
-    or keeps_up_as(bitmap, coarser, printer, scale, :quickest)
+spec fn keeps_up(layout: Layout, printer: Printer) -> Bool {
+  keeps_up_as(layout, printer, :smallest) or keeps_up_as(layout, printer, :quickest)
 }
 
 // Whether there's any safe timetable with each band in an encoding that suits the preference.
-spec fn keeps_up_as(
-  bitmap: Bitmap,
-  coarser: [Band?],
-  printer: Printer,
-  scale: Scale,
-  preference: Preference,
-) -> Bool {
+spec fn keeps_up_as(layout: Layout, printer: Printer, preference: Preference) -> Bool {
   any loads: List<Load> {
     any times: Timetable {
-      are_preferred(loads, bitmap, coarser, printer, scale, preference)
-        and schedule.is_safe(times, loads, pace_at(bitmap, printer, scale))
+      are_preferred(loads, layout, printer, preference)
+        and schedule.is_safe(times, loads, pace_of(layout, printer))
     }
   }
 }
 
 spec fn are_preferred(
   loads: [Load],
-  bitmap: Bitmap,
-  coarser: [Band?],
+  layout: Layout,
   printer: Printer,
-  scale: Scale,
   preference: Preference,
 ) -> Bool {
-  rows = rows_at(printer, scale)
-  pace = pace_at(bitmap, printer, scale)
-  loads.size == bitmap.band_count(rows) and every index, load in loads {
-    is_preferred(load, band_at(bitmap, coarser, rows, index), printer, pace, preference)
+  rows = rows_at(printer, layout.scale)
+  pace = pace_of(layout, printer)
+  loads.size == layout.bitmap.band_count(rows) and every index, load in loads {
+    is_preferred(load, layout.band(rows, index), printer, pace, preference)
   }
 }
 
@@ -92,23 +83,17 @@ spec fn is_usable(load: Load, pace: Pace) -> Bool {
 }
 
 spec fn page_shortfall(page: Bitmap, printer: Printer, scale: Scale) -> Shortfall {
-  shortfall(page_at(page, scale), [], printer, scale)
+  shortfall(Layout { bitmap: page_at(page, scale), scale }, printer)
 }
 
-// What to blame if the bitmap doesn't keep up. The memory or the decoding is only blamed if no
+// What to blame if the layout doesn't keep up. The memory or the decoding is only blamed if no
 // choice of encodings would get round it.
-spec fn shortfall(bitmap: Bitmap, coarser: [Band?], printer: Printer, scale: Scale) -> Shortfall {
-  rows = rows_at(printer, scale)
-  pace = pace_at(bitmap, printer, scale)
-  count = bitmap.band_count(rows)
-  all_fit = every index in 0..count {
-    can_fit(band_at(bitmap, coarser, rows, index), printer, pace)
-  }
-
-  all_decode = every index in 1..count {
-    can_be_used(band_at(bitmap, coarser, rows, index), printer, pace)
-  }
-
+spec fn shortfall(layout: Layout, printer: Printer) -> Shortfall {
+  rows = rows_at(printer, layout.scale)
+  pace = pace_of(layout, printer)
+  count = layout.bitmap.band_count(rows)
+  all_fit = every index in 0..count { can_fit(layout.band(rows, index), printer, pace) }
+  all_decode = every index in 1..count { can_be_used(layout.band(rows, index), printer, pace) }
   if not all_fit { :memory } else if not all_decode { :decoding } else { :link }
 }
 
@@ -140,12 +125,12 @@ spec fn load_of(source: Band, encoding: Encoding, printer: Printer) -> Load {
 spec fn rows_at(printer: Printer, scale: Scale) -> Int { (printer.band_rows + scale - 1) / scale }
 
 // There's no room at all if the two decoded bands don't fit.
-spec fn pace_at(bitmap: Bitmap, printer: Printer, scale: Scale) -> Pace {
-  rows = rows_at(printer, scale)
+spec fn pace_of(layout: Layout, printer: Printer) -> Pace {
+  rows = rows_at(printer, layout.scale)
   Pace {
     link: printer.link,
     round_trip_ns: printer.round_trip_ns,
-    room: max(printer.memory - 2 * rows * ((bitmap.width + 7) / 8), 0),
-    band_ns: rows * scale * printer.row_ns,
+    room: max(printer.memory - 2 * rows * ((layout.bitmap.width + 7) / 8), 0),
+    band_ns: rows * layout.scale * printer.row_ns,
   }
 }

@@ -33,20 +33,20 @@ spec fn is_strip(found: Band, page: Bitmap, printer: Printer, scale: Scale, inde
 
 // Whether the page keeps up with its light bands at one scale and its heavy bands at another.
 spec fn mix_keeps_up(page: Bitmap, printer: Printer, light: Scale, heavy: Scale) -> Bool {
-  any coarser: List<Band?> {
-    are_heavy_strips(coarser, page, printer, light, heavy)
-      and keeps_up(page_at(page, light), coarser, printer, light)
+  any heavy_strips: List<Band?> {
+    are_heavy_strips(heavy_strips, page, printer, light, heavy)
+      and keeps_up(Layout { bitmap: page_at(page, light), scale: light, heavy_strips }, printer)
   }
 }
 
 spec fn are_heavy_strips(
-  coarser: [Band?],
+  heavy_strips: [Band?],
   page: Bitmap,
   printer: Printer,
   light: Scale,
   heavy: Scale,
 ) -> Bool {
-  coarser.size == page.band_count(printer.band_rows) and every index, entry in coarser {
+  heavy_strips.size == page.band_count(printer.band_rows) and every index, entry in heavy_strips {
     if is_heavy_at(page, printer, index) {
       entry is some(found)
         and is_strip(found, page, printer, heavy, index)
