@@ -4,6 +4,8 @@ import ./feed { Report }
 import ./page { Kind, Page }
 import ./printer { BandRows, Cost, LinkSpeed, Memory, Printer, RowTime, Spare, mixed_rows_step }
 
+pub const max_line_size = 1024
+
 pub type Request = printer(Printer) | page(Page)
 
 // Why the server ends a connection.
