@@ -15,13 +15,20 @@ pub fn Budget.new(allowance: Size, process_limit: Size?) -> Budget {
   Budget { allowance, capacity: (process_limit else Size.largest()) / 2 }
 }
 
-// What a page takes of the allowance. This covers the bitmap, a reduced copy, the frames, and the
-// records of a band for each row.
-pub fn charge(page: Page) -> Size { page.height * (3 * bitmap.row_size_for(page.width) + 256) }
+// The bytes that one page counts for.
+pub data Demand {
+  charge: Size,  // of the allowance
+  peak: Size,    // of the capacity
+}
 
-// What a page takes of the capacity. On a short page, the copies of the band that's being encoded,
-// or a photo's skylines, can outweigh all the rest.
-pub fn peak(page: Page, band_rows: BandRows) -> Size {
-  band_size = min(band_rows, page.height) * bitmap.row_size_for(page.width)
-  charge(page) + 8 * band_size + 16 * page.width
+pub fn Demand.new(page: Page, band_rows: BandRows) -> Demand {
+  row_size = bitmap.row_size_for(page.width)
+
+  // This covers the bitmap, a reduced copy, the frames, and the records of a band for each row.
+  charge = page.height * (3 * row_size + 256)
+
+  // On a short page, the copies of the band that's being encoded, or a photo's skylines, can
+  // outweigh all the rest.
+  band_size = min(band_rows, page.height) * row_size
+  Demand { charge, peak: charge + 8 * band_size + 16 * page.width }
 }

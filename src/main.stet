@@ -24,13 +24,13 @@ fn main() {
   serve(address, Budget.new(page_mib << 20, runtime.read(:memory_limit)))
 }
 
-fn serve(address: net.Address, memory: Budget) {
+fn serve(address: net.Address, budget: Budget) {
   has_listened = listener.serve(
     address.host,
     address.port,
     talk.options,
     port => Console.line("listening on {address.line_with_port(port)}"),
-    connection => talk.handle_connection(edit connection, memory),
+    connection => talk.handle_connection(edit connection, budget),
     talk.send_goodbye,
   )
   if not has_listened { tasks.quit(1) }

@@ -1,12 +1,25 @@
-// Parses the lines that a printer sends.
+// Parses the lines that a printer sends, and words the reasons for turning one down.
 import ./bitmap { Height, Width }
 import ./feed { Report }
 import ./page { Kind, Page }
 import ./printer { BandRows, Cost, LinkSpeed, Memory, Printer, RowTime, Spare, mixed_rows_step }
+import ./schedule { Shortfall }
 
 pub const max_line_size = 1024
 
 pub type Request = printer(Printer) | page(Page)
+
+// Why a page gets no sheet. Nothing has been sent for it, and the printer may ask again.
+pub type Refusal = busy | cannot_keep_up(Shortfall)
+
+pub Refusal is Shown {
+  fn text(self) -> Text {
+    match self {
+      :busy => "busy"
+      :cannot_keep_up(shortfall) => shortfall.name
+    }
+  }
+}
 
 // Why the server ends a connection.
 pub type Violation =

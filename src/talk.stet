@@ -1,27 +1,18 @@
-// Handles one printer's connection.
+// Answers one printer's requests. A page waits for memory in admission.stet, is prepared by
+// sheet.stet, and is sent by delivery.stet.
 import cores
 import net
 import tasks
 import server/listener { Connection }
-import server/slots
-import ./bitmap { Scale }
-import ./budget { Budget }
+import ./admission
+import ./budget { Budget, Demand }
 import ./delivery
 import ./page { Page }
 import ./printer { Printer }
-import ./protocol { Violation, max_line_size }
+import ./protocol { Refusal, Violation, max_line_size }
 import ./schedule { Shortfall }
 import ./sheet { Prepared }
 import ./time_limits
-
-// How long a page waits for other pages to free the server's memory.
-const queue_timeout = 30s
-
-// How soon a page is tried again if the memory runs out while it's being prepared.
-const retry_pause = 3s
-
-// The server can't take the page now, and nothing has been sent for it.
-data NoRoom {}
 
 pub const options: listener.Options = listener.Options {
   shutdown_timeout: 30s,  // for every caller whose sheet isn't moving
@@ -29,13 +20,13 @@ pub const options: listener.Options = listener.Options {
   limits: tasks.Limits { cpu: :per_slice(2m) },  // The largest page takes several seconds.
 }
 
-pub fn handle_connection(edit connection: Connection, memory: Budget) {
-  answer_requests(edit connection, memory) catch Violation(violation) {
+pub fn handle_connection(edit connection: Connection, budget: Budget) {
+  answer_requests(edit connection, budget) catch Violation(violation) {
     send(edit connection, "error {violation}\n")
   }
 }
 
-fn answer_requests(edit connection: Connection, memory: Budget) {
+fn answer_requests(edit connection: Connection, budget: Budget) {
   var described: Printer? = none, paper_stops_at = Clock.monotonic()
   loop {
     // A printer can't ask for its next page while its paper is moving, so that isn't silence.
@@ -48,68 +39,20 @@ fn answer_requests(edit connection: Connection, memory: Budget) {
       }
       :page(page) => {
         printer = described else fail Violation.no_printer
-        stops_at = queue_page(edit connection, page, printer, memory) catch NoRoom(_) {
-          send(edit connection, "refused reason=busy\n")
+        demand = Demand.new(page, printer.band_rows)
+        paper_stops_at = admission.run_when_admitted(budget, demand, () => {
+          print_page(edit connection, page, printer)
+        }) catch Refusal(refusal) {
+          send(edit connection, "refused reason={refusal}\n")
           continue
         }
-
-        paper_stops_at = stops_at else paper_stops_at
       }
     }
   }
 }
 
-fn queue_page(
-  edit connection: Connection,
-  page: Page,
-  printer: Printer,
-  memory: Budget,
-) -> MonotonicTime? {
-  // A page that's over the allowance runs by itself, but one that's over the capacity can't.
-  if budget.peak(page, printer.band_rows) > memory.capacity { fail NoRoom {} }
-
-  // The budget only counts pages, so a crowd of connections can leave one without room before its
-  // time is up. Smaller pages may have its place until it's tried again.
-  deadline = Clock.monotonic() + queue_timeout
-  loop {
-    return print_when_free(edit connection, page, printer, memory, deadline) catch NoRoom(no_room) {
-      pause = min(retry_pause, deadline - Clock.monotonic())
-      if pause > 0s and tasks.sleep(pause) is :woke { continue }
-      fail no_room
-    }
-  }
-}
-
-fn print_when_free(
-  edit connection: Connection,
-  page: Page,
-  printer: Printer,
-  memory: Budget,
-  deadline: MonotonicTime,
-) -> MonotonicTime? {
-  (charge, peak) = (budget.charge(page), budget.peak(page, printer.band_rows))
-  run_when_free("allowance", charge, memory.allowance, deadline, () => {
-    run_when_free("capacity", peak, memory.capacity, deadline, () => {
-      print_page(edit connection, page, printer)
-    })
-  })
-}
-
-// Holds `bytes` of a pool while the work runs. One address may hold half of the pool.
-fn run_when_free<R, E>(
-  pool: Str,
-  bytes: Size,
-  total: Size,
-  deadline: MonotonicTime,
-  work: fn() -> R fails E,
-) -> R fails E | NoRoom {
-  slots.run_when_free_by_size(pool, bytes, total, deadline - Clock.monotonic(), total / 2, work)
-    else fail NoRoom {}
-}
-
-// Returns when the sheet's paper will have stopped, or none if the page was refused.
-fn print_page(edit connection: Connection, page: Page, printer: Printer) -> MonotonicTime? {
-  claim before sheet.prepare(_, planned_for) { planned_for == printer }
+// Returns when the sheet's paper will have stopped.
+fn print_page(edit connection: Connection, page: Page, printer: Printer) -> MonotonicTime {
   claim before prepare_page(drawn, planned_for) { drawn == page and planned_for == printer }
 
   // The sheet that's sent is the one that was prepared. Its notice goes first, and nothing else
@@ -125,11 +68,7 @@ fn print_page(edit connection: Connection, page: Page, printer: Printer) -> Mono
     }
   }
 
-  prepared = prepare_page(page, printer) catch Shortfall(shortfall) {
-    send(edit connection, "refused reason={shortfall.name}\n")
-    return none
-  }
-
+  prepared = prepare_page(page, printer)
   if prepared.notice is some(notice) { send(edit connection, notice.line()) }
 
   // The printer has to keep its place, since hanging up on it would spoil a sheet.
@@ -143,18 +82,22 @@ fn print_page(edit connection: Connection, page: Page, printer: Printer) -> Mono
 // always free to feed the sheets that are moving. It's isolated, so that running out of memory
 // doesn't end the connection.
 fn prepare_page(page: Page, printer: Printer) -> Frozen<Prepared> {
+  // A refusal is for this printer too, though the next claim only covers a sheet.
+  claim before sheet.prepare(_, planned_for) { planned_for == printer }
   claim if succeeds {
     sheet.prepare(page.draw(), printer) returns prepared and result == Frozen.of(prepared)
   }
 
   computed = tasks.isolated(() => {
-    cores.compute(() => Frozen.of(sheet.prepare(page.draw(), printer)))
+    cores.compute(() => Frozen.of(sheet.prepare(page.draw(), printer))) catch Shortfall(shortfall) {
+      fail Refusal.cannot_keep_up(shortfall)
+    }
   }) catch tasks.StopReport(stop) {
     if stop.reason is :panic | :cpu { fail listener.EndReason.stopped(stop.reason) }
     none
   }
 
-  computed else fail NoRoom {}
+  computed else fail Refusal.busy
 }
 
 // Unlike `Connection.send`, this never holds a line back, so the outbox's writes can't overtake it.
