@@ -56,6 +56,8 @@ fn encode_page(layout: Layout, printer: Printer, preference: Preference) -> Shee
   var frames = List<List<u8>>(), loads = List<Load>()
   for index in 0..bitmap.band_count(band_rows) {
     invariant frames.size == index and loads.size == index
+
+    // Each band so far has its best encoding, which the step after the loop relies on.
     invariant every done, load in loads {
       is_best(load, layout.band(band_rows, done), printer, pace, preference)
     }

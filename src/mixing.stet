@@ -58,7 +58,6 @@ fn at_scales(page: Bitmap, are_heavy: [Bool], printer: Printer, light: Scale, he
 
   claim if mix_keeps_up(page, printer, light, heavy) { succeeds }
 
-  proof as_many_bands(page.height, printer.band_rows, light)
   proof as_many_bands(page.height, printer.band_rows, heavy)
   heavy_strips =
     heavy_strips_of(page.reduced(heavy), are_heavy, printer.band_rows / heavy, heavy / light)
