@@ -27,6 +27,9 @@ fn best_mix(page: Bitmap, printer: Printer, limit: Scale) -> (Sheet, Mix)? {
     index => is_heavy(page.band(printer.band_rows, index)),
   )
   heavy_bands = are_heavy.count(it => it)
+
+  // Without this step, the claims above need a long search.
+  prove heavy_bands == heavy_count(page, printer)
   if heavy_bands == 0 or heavy_bands == are_heavy.size { return none }
 
   for (light, heavy) in scale_pairs {
